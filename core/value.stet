@@ -4,6 +4,7 @@
 // building the object again, and undoing a removal does just that.
 
 import json
+import ./paths
 
 // The deepest nesting that std's reader accepts.
 pub const max_reader_depth = 10_000
@@ -23,6 +24,110 @@ pub type Value =
 // An object's members in order, as in `for at, name in members.names { members.values[at] }`.
 pub type Members { pub readonly names: List<Text>, pub readonly values: List<Value> }
   where names.size == values.size
+
+internal fn Members.insert(edit self, at: Size, name: Str, take member: Value) {
+  @names.insert(at, name)
+  @values.insert(at, member)
+}
+
+internal fn Members.remove(edit self, at: Size) -> Value {
+  _ = @names.remove(at)
+  @values.remove(at)
+}
+
+// Returns the position of a member. It searches outward from `near`, because a patch tends to visit
+// members in order, and its undo patch in reverse order, so a wide object is seldom scanned.
+internal fn Members.find(self, name: Str, near: Size) -> Size? {
+  start = min(near, @names.size)
+  for distance in 0..max(start, @names.size - start) {
+    after = start + distance
+    before = start - distance - 1
+    if after < @names.size and @names[after] == name { return after }
+    if before >= 0 and @names[before] == name { return before }
+  }
+
+  none
+}
+
+// Returns the position of the item or member that one step of a path names.
+internal fn Value.find(self, step: Str, near: Size) -> Size? {
+  match self {
+    :null | :bool(_) | :number(_) | :text(_) => none
+    :object(members) => members.find(step, near)
+    :list(items) => {
+      index = try paths.index_of(step)
+      if index < items.size { index } else { none }
+    }
+  }
+}
+
+// Returns a list's items or an object's values. Other values have none.
+internal fn Value.children(self) -> [Value] {
+  match self {
+    :null | :bool(_) | :number(_) | :text(_) => []
+    :list(items) => items
+    :object(members) => members.values
+  }
+}
+
+internal fn Value.child(self, at: Size) -> edit Value {
+  match edit self {
+    :null | :bool(_) | :number(_) | :text(_) => panic("only a list or an object has children")
+    :list(items) => items[at]
+    :object(members) => members.values[at]
+  }
+}
+
+// Returns the value at a path, or none if there isn't one.
+pub fn Value.get(self, path: [Text]) -> read Value? {
+  from self
+
+  var near = List.filled(path.size, Size(0))
+  @get_near(path, edit near)
+}
+
+// `near` has a position to search from for each step, and is left with those that were found.
+internal fn Value.get_near(self, path: [Text], edit near: [Size]) -> read Value? {
+  from self
+
+  [step, ..] = path else return self
+  at = try @find(step, near[0])
+  near[0] = at
+  @children()[at].get_near(path[1..], edit near[1..])
+}
+
+// Compares as a test operation does: members in any order, and numbers by value.
+pub fn Value.matches(self, other: Value) -> Bool {
+  match (self, other) {
+    (:number(a), :number(b)) => a == b or a.compare(b) == some(0)
+    (:list(a), :list(b)) => all_match(a, b)
+    (:object(a), :object(b)) => a.matches(b)
+    else => self == other
+  }
+}
+
+fn all_match(a: [Value], b: [Value]) -> Bool {
+  if a.size != b.size { return false }
+  for at, item in a {
+    if not item.matches(b[at]) { return false }
+  }
+
+  true
+}
+
+fn Members.matches(self, other: Members) -> Bool {
+  if @names.size != other.names.size { return false }
+  if @names == other.names { return all_match(@values, other.values) }
+
+  var positions = Map<Str, Size>()
+  for at, name in other.names { positions[name] = at }
+  for at, name in @names {
+    other_at = positions.get(name) else return false
+    if not @values[at].matches(other.values[other_at]) { return false }
+  }
+
+  true
+}
 
 // Reads JSON text. A repeated name is refused, since a path couldn't say which one it means.
 pub fn Value.parse(source: [u8]) -> Value fails json.Error {

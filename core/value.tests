@@ -24,3 +24,34 @@ test "a document may be nested 9,998 deep" {
   expect Value.parse(deepest).json() == deepest
   expect Value.parse("[{deepest}]") fails json.Error { cause: :too_deep, .. }
 }
+
+test "get follows names and indexes" {
+  document = Value.parse(`{"a":[1,{"0":true}],"":2}`)
+  expect document.get([]) == document
+  expect document.get(["a", "1", "0"]) == Value.bool(true)
+  expect document.get([""]) == Value.parse("2")
+  expect document.get(["a", each("2", "-", "01", "x")]) is none
+  expect document.get(["a", "0", "0"]) is none
+}
+
+test "a member is found wherever the search starts" {
+  :object(members) = Value.parse(`{"0":0,"1":0,"2":0,"3":0}`) else panic("not an object")
+  near = each(0..7)
+  for at in 0..4 { expect members.find("{at}", near) == at }
+  expect members.find("4", near) is none
+}
+
+fn texts_match(a: Str, b: Str) -> Bool { Value.parse(a).matches(Value.parse(b)) }
+
+test texts_match {
+  `{"a":1,"b":[2]}`, `{"b":[2.0],"a":10e-1}` => true
+  `1e9999999999999999`, `1e9999999999999999` => true
+  `{"a":1,"b":2}`, `{"b":1,"a":2}`           => false
+  `{"a":1,"b":2}`, `{"b":2,"c":1}`           => false
+  `{"a":1}`, `{"a":1,"b":2}`                 => false
+  `[1,2]`, `[2,1]`                           => false
+  `[1]`, `[1,2]`                             => false
+  `9007199254740992`, `9007199254740993`     => false
+  `10`, `"10"`                               => false
+  `[]`, `{}`                                 => false
+}
