@@ -2,6 +2,8 @@
 
 pub module
 
+import ./core/applying
+import ./core/change
 import ./core/patch
 import ./core/paths
 import ./core/value
@@ -11,6 +13,23 @@ pub type Members = value.Members
 pub type Path = paths.Path
 pub type Operation = patch.Operation
 pub type Patch = patch.Patch
+pub type Failure = applying.Failure
+pub type Reason = change.Reason
+
+// A patched document, and the patch that turns it back into the original.
+pub data Applied { document: Value, undo: Patch }
+
+// Applies a patch. If you go on using `document`, it's copied first.
+pub fn apply(take document: Value, changes: Patch) -> Applied fails Failure {
+  undo = apply_in_place(edit document, changes)
+  Applied { document, undo }
+}
+
+// Applies a patch without copying the document, and returns the patch that undoes it. If it fails,
+// the document is left as it was.
+pub fn apply_in_place(edit document: Value, changes: Patch) -> Patch fails Failure {
+  applying.apply_in_place(edit document, changes)
+}
 
 // Returns the path as a JSON Pointer, such as "/users/0/name".
 pub fn pointer(path: [Text]) -> Text { paths.pointer(path) }
