@@ -1,0 +1,81 @@
+// Random documents and operations. They're drawn from few names and values, so that paths collide
+// and subtrees repeat.
+
+import json { Tree }
+import pathpatch { Operation, Path, Value }
+import random { Rng }
+
+const names: List<Text> = ["a", "b", "c", "0", "1", "-", "", "~", "~0", "x/\"é\n"]
+const numbers: List<Text> = ["0", "1", "1.0", "2", "-30e5"]
+
+fn random_name(edit rng: Rng) -> Text { names[rng.below(names.size)] }
+
+pub fn random_tree(edit rng: Rng, depth: Int) -> Tree {
+  match rng.below(if depth > 0 { 12 } else { 5 }) {
+    0 => if rng.below(2) == 0 { :null } else { :bool(rng.below(2) == 0) }
+    1 | 2 => :number(json.Number.of(numbers[rng.below(numbers.size)]) else panic("not a number"))
+    3 | 4 => :text(random_name(edit rng).repeat(rng.below(3) * 45))
+    5..=7 => :list(List.filled_by(rng.below(6), _ => random_tree(edit rng, depth - 1)))
+    else => {
+      var object = json.from_members([])
+      for _ in 0..rng.below(6) {
+        name = random_name(edit rng)
+        _ = object.put(name, random_tree(edit rng, depth - 1))
+      }
+
+      object
+    }
+  }
+}
+
+pub fn random_value(edit rng: Rng, depth: Int) -> Value {
+  Value.of_tree(random_tree(edit rng, depth))
+}
+
+// Returns the path of a value in the document.
+fn existing_path(edit rng: Rng, document: Value) -> Path {
+  if rng.below(6) == 0 { return [] }
+  match document {
+    :list(items) if items.size > 0 => {
+      at = rng.below(items.size)
+      ["{at}"] + existing_path(edit rng, items[at])
+    }
+    :object(members) if members.names.size > 0 => {
+      at = rng.below(members.names.size)
+      [members.names[at]] + existing_path(edit rng, members.values[at])
+    }
+    else => []
+  }
+}
+
+// Returns a path that may be in the document, or beside or under one that is.
+fn nearby_path(edit rng: Rng, document: Value) -> Path {
+  var path = existing_path(edit rng, document)
+  if rng.below(2) == 0 { return path }
+  if rng.below(4) > 0 { _ = path.pop() }
+  path + [random_name(edit rng)]
+}
+
+// Returns an operation that's likely to apply to the document, though it may not.
+pub fn random_operation(edit rng: Rng, document: Value) -> Operation {
+  path = nearby_path(edit rng, document)
+  source = if rng.below(8) == 0 {
+    nearby_path(edit rng, document)
+  } else {
+    existing_path(edit rng, document)
+  }
+
+  position: Size? = if rng.below(4) == 0 { rng.below(3) } else { none }
+  fresh = random_value(edit rng, 1)
+  match rng.below(8) {
+    0 => :add(path, fresh, position)
+    1 => :remove(source)
+    2 => :replace(source, fresh)
+    3..=5 => :move(source, path, position)
+    6 => :copy(source, path, position)
+    else => :test(
+      source,
+      if rng.below(4) > 0 and document.get(source) is some(found) { found } else { fresh },
+    )
+  }
+}
