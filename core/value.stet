@@ -62,7 +62,7 @@ internal fn Value.find(self, step: Str, near: Size) -> Size? {
 }
 
 // Returns a list's items or an object's values. Other values have none.
-internal fn Value.children(self) -> [Value] {
+pub fn Value.children(self) -> [Value] {
   match self {
     :null | :bool(_) | :number(_) | :text(_) => []
     :list(items) => items

@@ -1,0 +1,121 @@
+// Numbers every subtree of the old and new documents, so that comparing two of them, or asking how
+// long one is as JSON, takes one step.
+
+import json
+import ../core/paths
+import ../core/value { Value }
+
+pub type NodeId = Size
+
+// Two nodes have the same shape exactly when their values are equal.
+pub type Shape = Size
+
+// `name` is empty unless the node is a member. Its children are numbered from `first_child`.
+// `size` and `pointer_size` are the bytes of its value and of its path, as a patch writes them.
+pub data Node {
+  value: read Value,
+  name: Str = "",
+  parent: NodeId? = none,
+  pointer_size: Size = 2,
+  first_child: NodeId = 0,
+  shape: Shape = 0,
+  size: Size = 0,
+}
+
+// The old document's nodes come first, from 0. In each document, shallower nodes come earlier.
+pub data Outline { nodes: List<Node>, new_root: NodeId }
+
+pub fn Outline.new(before: Value, after: Value) -> Outline {
+  var nodes = List<Node>()
+  add_nodes(edit nodes, before)
+  new_root = nodes.size
+  add_nodes(edit nodes, after)
+  find_shapes(edit nodes)
+  Outline { nodes, new_root }
+}
+
+pub fn Outline.children(self, id: NodeId) -> [Node] {
+  first = @nodes[id].first_child
+  @nodes[first..first + @nodes[id].value.children().size]
+}
+
+fn add_nodes(edit nodes: List<Node>, root: Value) {
+  from root
+
+  var id = nodes.size
+  nodes.push(Node { value: root })
+  while id < nodes.size {
+    parent = nodes[id]
+    nodes[id].first_child = nodes.size
+    for at, child in parent.value.children() {
+      var node = Node { value: child, parent: id, pointer_size: parent.pointer_size }
+      if parent.value is :object(members) {
+        node.name = members.names[at]
+        node.pointer_size += step_size(node.name)
+      } else {
+        node.pointer_size += 1 + digit_count(at)
+      }
+
+      nodes.push(node)
+    }
+
+    id += 1
+  }
+}
+
+// Returns the bytes that a name adds to a quoted pointer.
+fn step_size(name: Str) -> Size {
+  if name.bytes.all(byte => byte >= ' ' and byte is not '"' | '\\' | '~' | '/') {
+    return 1 + name.size
+  }
+
+  json.quote(paths.pointer([name])).size - 2
+}
+
+fn digit_count(number: Size) -> Size {
+  var count = 1, rest = number
+  while rest >= 10 {
+    rest /= 10
+    count += 1
+  }
+
+  count
+}
+
+// A shape's key is the value's JSON with each child's shape in place of the child. Keys are
+// compared in full, so two values can't be confused as they could by a hash.
+fn find_shapes(edit nodes: [Node]) {
+  var shapes = Map<Text, Shape>(), key = ""
+  for id in reverse 0..nodes.size {
+    key.clear()
+    node = nodes[id]
+    count = node.value.children().size
+    size = write_key(edit key, node.value, nodes[node.first_child..node.first_child + count])
+    unused = shapes.size
+    nodes[id].shape = shapes.get_or_insert(key, unused)
+    nodes[id].size = size
+  }
+}
+
+// Returns the size of the value's own JSON.
+fn write_key(edit key: Text, whole: Value, children: [Node]) -> Size {
+  if children.is_empty() {
+    whole.write_json(edit key)
+    return key.size
+  }
+
+  var left_out = 0
+  key.push(if whole is :list(_) { '[' } else { '{' })
+  for child in children {
+    if whole is :object(_) {
+      json.quote_into(edit key, child.name)
+      key.push(':')
+    }
+
+    key.add_int(child.shape)
+    key.push(',')  // The last one counts for the closing bracket.
+    left_out += child.size - digit_count(child.shape)
+  }
+
+  key.size + left_out
+}
