@@ -34,9 +34,10 @@ pub fn Outline.new(before: Value, after: Value) -> Outline {
   Outline { nodes, new_root }
 }
 
-pub fn Outline.children(self, id: NodeId) -> [Node] {
-  first = @nodes[id].first_child
-  @nodes[first..first + @nodes[id].value.children().size]
+pub fn Outline.children(self, parent: Node) -> [Node] {
+  from self
+
+  @nodes[parent.first_child..parent.first_child + parent.value.children().size]
 }
 
 fn add_nodes(edit nodes: List<Node>, root: Value) {

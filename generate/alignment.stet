@@ -1,0 +1,210 @@
+// Decides which child of an old list or object became which child of the new one.
+//
+// A poor choice here makes a patch longer, but not wrong.
+
+import diff
+import ./outline { Node, Outline, Shape }
+
+// About how many bytes an operation takes, apart from a value.
+const operation_size = 48
+
+// A child of either side or both, by its index there. A `displaced` pair is out of order with the
+// others, so it has to be moved. It's listed twice: as `vacated` where it was, and where it's
+// going.
+pub type Row =
+  | removed(before: Size)
+  | added(after: Size)
+  | kept(before: Size, after: Size)
+  | vacated(before: Size)
+  | displaced(before: Size, after: Size)
+
+// For each new child, the index of the old child that it came from.
+type Origins = List<Size?>
+
+// Returns rows that are in the order of the old children, and also in that of the new ones.
+pub fn align(outline: Outline, old_parent: Node, new_parent: Node) -> List<Row> {
+  before = outline.children(old_parent)
+  after = outline.children(new_parent)
+  origins = if new_parent.value is :list(_) {
+    pair_items(outline, before, after)
+  } else {
+    pair_members(before, after)
+  }
+
+  rows(origins, before.size)
+}
+
+fn pair_members(before: [Node], after: [Node]) -> Origins {
+  var positions = Map<Str, Size>()
+  for at, member in before { positions[member.name] = at }
+  after.map(member => positions.get(member.name))
+}
+
+fn pair_items(outline: Outline, before: [Node], after: [Node]) -> Origins {
+  var origins = pair_equal_items(before, after)
+  pair_similar_items(outline, before, after, edit origins)
+  pair_neighbors(edit origins, before.size)
+  origins
+}
+
+fn pair_equal_items(before: [Node], after: [Node]) -> Origins {
+  var origins: Origins = List.filled(after.size, none)
+  for change in diff.items(before.map(item => item.shape), after.map(item => item.shape)) {
+    if change is :same(old_at, new_at) { origins[new_at] = old_at }
+  }
+
+  // Among repeated items, a diff may shift a run that was only changed in place.
+  if before.size != after.size { return origins }
+  in_place: Origins =
+    List.filled_by(after.size, at => if before[at].shape == after[at].shape { at } else { none })
+  if in_place.count(at => at is not none) >= origins.count(at => at is not none) {
+    in_place
+  } else {
+    origins
+  }
+}
+
+data Candidate { before: Size, after: Size, shared_bytes: Size }
+
+// Pairs the remaining items by what only they have in common, such as an id.
+fn pair_similar_items(outline: Outline, before: [Node], after: [Node], edit origins: [Size?]) {
+  var is_paired = paired_items(origins, before.size)
+  var candidates = find_candidates(outline, before, after, origins, is_paired)
+  candidates.sort_by_int(candidate => -candidate.shared_bytes)
+
+  var weak = List<Size>()
+  for candidate in candidates {
+    if is_paired[candidate.before] { continue }
+    is_paired[candidate.before] = true
+    origins[candidate.after] = candidate.before
+    if candidate.shared_bytes < operation_size { weak.push(candidate.after) }
+  }
+
+  // These share too little to pay for a move.
+  is_in_order = longest_in_order(origins)
+  for at in weak {
+    if not is_in_order[at] { origins[at] = none }
+  }
+}
+
+// Returns the best match for each new item that has none yet.
+fn find_candidates(
+  outline: Outline,
+  before: [Node],
+  after: [Node],
+  origins: [Size?],
+  is_paired: [Bool],
+) -> List<Candidate> {
+  // The owner is none if several items have the part.
+  var owners = Map<(Str, Shape), Size?>()
+  for at, item in before {
+    if is_paired[at] { continue }
+    for part in outline.children(item) {
+      edit owner = owners.get_or_insert((part.name, part.shape), at)
+      if owner != at { owner = none }
+    }
+  }
+
+  var candidates = List<Candidate>(), shared = Map<Size, Int>()
+  for at, item in after {
+    if origins[at] is not none { continue }
+    shared.clear()
+    for part in outline.children(item) {
+      if owners.get((part.name, part.shape)) is some(some(owner)) {
+        shared.get_or_insert(owner, 0) += part.name.size + part.size
+      }
+    }
+
+    if shared.entry_list().max_by(entry => entry.value) is some(best) {
+      candidates.push(Candidate { before: best.key, after: at, shared_bytes: best.value })
+    }
+  }
+
+  candidates
+}
+
+// Pairs the items that are left by their order in each gap, since editing or replacing an item
+// takes fewer operations than removing it and adding another.
+fn pair_neighbors(edit origins: [Size?], old_count: Size) {
+  is_paired = paired_items(origins, old_count)
+  is_in_order = longest_in_order(origins)
+  var is_gap_end = List.filled(old_count, false)
+  for at, origin in origins {
+    if is_in_order[at] and origin is some(old_at) { is_gap_end[old_at] = true }
+  }
+
+  var next = 0
+  for at in 0..origins.size {
+    if origins[at] is some(old_at) {
+      if is_in_order[at] { next = old_at + 1 }
+      continue
+    }
+
+    while next < old_count and is_paired[next] and not is_gap_end[next] { next += 1 }
+    if next < old_count and not is_paired[next] {
+      origins[at] = next
+      next += 1
+    }
+  }
+}
+
+fn paired_items(origins: [Size?], old_count: Size) -> List<Bool> {
+  var is_paired = List.filled(old_count, false)
+  for origin in origins {
+    if origin is some(at) { is_paired[at] = true }
+  }
+
+  is_paired
+}
+
+// Marks as many pairs as can stay where they are: a longest increasing subsequence of the origins.
+fn longest_in_order(origins: [Size?]) -> List<Bool> {
+  // For each length, the run of that length that ends lowest, by its last (origin, index).
+  var ends = List<(Size, Size)>(), previous: List<Size?> = List.filled(origins.size, none)
+  for at, origin in origins {
+    old_at = origin else continue
+    length = ends.partition_point(end => end.0 < old_at)
+    if length > 0 { previous[at] = ends[length - 1].1 }
+    if length == ends.size { ends.push((old_at, at)) } else { ends[length] = (old_at, at) }
+  }
+
+  var is_in_order = List.filled(origins.size, false), last: Size? = ends.last().map(end => end.1)
+  while last is some(at) {
+    is_in_order[at] = true
+    last = previous[at]
+  }
+
+  is_in_order
+}
+
+fn rows(origins: [Size?], old_count: Size) -> List<Row> {
+  is_paired = paired_items(origins, old_count)
+  is_in_order = longest_in_order(origins)
+  var all = List<Row>(), next = 0
+  for at, origin in origins {
+    // What leaves a gap is listed before what comes into it.
+    while next < old_count and not is_paired[next] {
+      all.push(:removed(next))
+      next += 1
+    }
+
+    match origin {
+      none => all.push(:added(at))
+      some(old_at) if not is_in_order[at] => all.push(:displaced(old_at, at))
+      some(old_at) => {
+        add_departures(edit all, is_paired, next, old_at)
+        all.push(:kept(old_at, at))
+        next = old_at + 1
+      }
+    }
+  }
+
+  add_departures(edit all, is_paired, next, old_count)
+  all
+}
+
+fn add_departures(edit all: List<Row>, is_paired: [Bool], start: Size, end: Size) {
+  for at in start..end {
+    all.push(if is_paired[at] { :vacated(at) } else { :removed(at) })
+  }
+}
