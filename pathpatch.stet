@@ -7,6 +7,7 @@ import ./core/change
 import ./core/patch
 import ./core/paths
 import ./core/value
+import ./generate/generating
 
 pub type Value = value.Value
 pub type Members = value.Members
@@ -15,6 +16,9 @@ pub type Operation = patch.Operation
 pub type Patch = patch.Patch
 pub type Failure = applying.Failure
 pub type Reason = change.Reason
+
+// Returns a patch that turns `before` into exactly `after`.
+pub fn diff(before: Value, after: Value) -> Patch { generating.generate(before, after) }
 
 // A patched document, and the patch that turns it back into the original.
 pub data Applied { document: Value, undo: Patch }

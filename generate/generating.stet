@@ -1,0 +1,47 @@
+// Generates a patch by planning it, measuring it, and planning again without the choices that
+// turned out longer than sending the value whole.
+
+import ../core/patch { Patch }
+import ../core/value { Value }
+import ./outline { NodeId, Outline }
+import ./plan { Lessons, Plan }
+import ./script { Script }
+
+const empty_replace_cost = `{"op":"replace","path":,"value":},`.size
+
+pub fn generate(before: Value, after: Value) -> Patch {
+  outline = Outline.new(before, after)
+  room = replace_cost(outline, outline.new_root)
+  var lessons = Lessons {}
+  loop {
+    draft = Plan.new(outline, lessons)
+    written = script.write(outline, draft, room)
+    if learn(edit lessons, outline, draft, written) { continue }
+    if written.room < 0 {
+      panic("an accepted plan is no longer than replacing the document")
+    }
+
+    return Patch { operations: written.operations }
+  }
+}
+
+// Rules out each choice that's longer than its alternative, and returns true if there was one.
+fn learn(edit lessons: Lessons, outline: Outline, draft: Plan, written: Script) -> Bool {
+  var costs = written.costs, has_learned = false
+  for id in reverse draft.order {
+    slot = draft.slots[id]
+    if slot.fate is :edited and replace_cost(outline, slot.new_id()) < costs[id] {
+      costs[id] = replace_cost(outline, slot.new_id())
+      _ = lessons.not_edited.add(slot.new_id())
+      has_learned = true
+    }
+
+    if slot.parent is some(parent) { costs[parent] += costs[id] }
+  }
+
+  has_learned
+}
+
+fn replace_cost(outline: Outline, id: NodeId) -> Int {
+  empty_replace_cost + outline.nodes[id].pointer_size + outline.nodes[id].size
+}

@@ -1,0 +1,71 @@
+import json
+import ../core/applying
+
+// In these tests, #a stands for a string of 100 a's, and so on, to make a value worth keeping.
+fn expanded(text: Str) -> Text {
+  var out: Text = text
+  for letter in ["a", "b", "c", "d", "z"] {
+    out = out.replace("#{letter}", "\"{letter.repeat(100)}\"")
+  }
+
+  out
+}
+
+fn shortened(text: Str) -> Text {
+  var out: Text = text
+  for letter in ["a", "b", "c", "d", "z"] {
+    out = out.replace("\"{letter.repeat(100)}\"", "#{letter}")
+  }
+
+  out
+}
+
+// Returns the patch in short, such as "move /a /b @0; remove /c", after checking that it works.
+fn changes(before: Str, after: Str) -> Text {
+  var document = Value.parse(expanded(before))
+  generated = generate(document, Value.parse(expanded(after)))
+  _ = applying.apply_in_place(edit document, generated)
+  expect document.json() == expanded(after)
+
+  generated.operations
+    .map(operation => {
+      node = json.parse(operation.json())
+      var line: Text = operation.kind()
+      if node.at("from").as_text() is some(source) { line.add(" {source}") }
+      line.add(" {node.at("path").text()}")
+      if node.root().get("value") is some(carried) { line.add(" {shortened(carried.json())}") }
+      if node.at("position").as_int() is some(position) { line.add(" @{position}") }
+      line
+    })
+    .join("; ")
+}
+
+test "equal documents need no operations" {
+  text = each("1", "[]", `{"a":[1,{"b":null}]}`)
+  expect changes(text, text) == ""
+}
+
+test "small changes are edited where they are" {
+  expect changes(`{"a":#a,"b":[#b,1]}`, `{"a":#a,"b":[#b,1.0]}`) == "replace /b/1 1.0"
+  expect changes(`{"a":#a,"b":1}`, `{"a":#a,"c":2}`) == "remove /b; add /c 2"
+  expect changes(`{"a":#a}`, `{"b/~":1,"a":#a}`) == "add /b~1~0 1 @0"
+  expect changes(`[1,2,#a,#b]`, `[#a,3,#b,4]`) == "remove /0; remove /0; add /1 3; add /3 4"
+  expect changes(`{"a":#a,"b":[]}`, `{"a":#a,"b":{}}`) == `replace /b {}`
+}
+
+test "what's out of order is moved, and may be edited too" {
+  expect changes(`{"a":#a,"b":1,"c":2}`, `{"b":1,"c":2,"a":#a}`) == "move /a /a @2"
+  expect changes(`[[#a,0],#b,#c]`, `[#b,#c,[#a,1]]`) == "move /0 /2; replace /2/1 1"
+}
+
+test "a subtree is replaced whole when that's shorter, and its parent is still edited" {
+  expect changes(`{"a":#a,"b":[1,2,3]}`, `{"a":#a,"b":[4,2,6]}`) == "replace /b [4,2,6]"
+  expect changes(`{"a":1,"b":2}`, `{"a":3,"b":4}`) == `replace  {"a":3,"b":4}`
+}
+
+test "the choice is made to the byte, and a tie keeps the edits" {
+  edits = `[{"op":"replace","path":"/0","value":3},{"op":"replace","path":"/2","value":4}]`
+  filler = "x".repeat(edits.size - `[{"op":"replace","path":"","value":[3,"",4]}]`.size)
+  expect changes("[1,\"{filler}\",2]", "[3,\"{filler}\",4]") == "replace /0 3; replace /2 4"
+  expect changes("[1,\"{filler[1..]}\",2]", "[3,\"{filler[1..]}\",4]").starts_with("replace  [3,")
+}

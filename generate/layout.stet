@@ -1,0 +1,111 @@
+// Follows where each slot is while a patch is written, since every insertion and removal shifts the
+// indexes after it.
+
+import ../core/paths { Path }
+import ./outline { Outline }
+import ./plan { Plan, SlotId }
+
+// Where a slot is now. The places of all containers are numbered together, each in one run.
+data Spot {
+  parent: SlotId?,
+  name: Str,
+  is_list: Bool,
+  place: Size,
+  first_place: Size,
+  end_place: Size,
+}
+
+// `counts` is a Fenwick tree of the filled places.
+pub type Layout { spots: List<Spot>, counts: List<Int> }
+
+// Returns the layout of the old document.
+pub fn Layout.new(outline: Outline, plan: Plan) -> Layout {
+  from outline
+
+  var layout = Layout {
+    spots: [],
+    counts: List.filled(plan.slots.sum(slot => slot.place_count) + 1, 0),
+  }
+
+  var next_place = 0
+  for id, slot in plan.slots {
+    node = outline.nodes[slot.after else slot.old_id()]
+    layout.spots.push(Spot {
+      parent: slot.parent,
+      name: node.name,
+      is_list: node.value is :list(_),
+      place: if slot.parent is some(parent) {
+        layout.spots[parent].first_place + slot.old_place
+      } else {
+        0
+      },
+      first_place: next_place,
+      end_place: next_place + slot.place_count,
+    })
+
+    next_place += slot.place_count
+    if slot.before is not none { layout.fill(id) }
+  }
+
+  layout
+}
+
+pub fn Layout.fill(edit self, id: SlotId) { @add_count(id, 1) }
+
+pub fn Layout.vacate(edit self, id: SlotId) { @add_count(id, -1) }
+
+// Moves a filled slot to another of its container's places.
+pub fn Layout.shift(edit self, id: SlotId, place: Size) {
+  @vacate(id)
+  @spots[id].place = @container(id).first_place + place
+  @fill(id)
+}
+
+pub fn Layout.is_item(self, id: SlotId) -> Bool { id != 0 and @container(id).is_list }
+
+pub fn Layout.path(self, id: SlotId) -> Path {
+  var path = List<Text>(), at = id
+  while @spots[at].parent is some(parent) {
+    path.push(if @is_item(at) { "{@index(at)}" } else { @spots[at].name })
+    at = parent
+  }
+
+  path.reverse()
+  path
+}
+
+// Returns a member's position in its object. An item has none, since its path says where it is.
+pub fn Layout.position(self, id: SlotId) -> Size? {
+  if id == 0 or @is_item(id) { none } else { @index(id) }
+}
+
+pub fn Layout.is_last(self, id: SlotId) -> Bool {
+  @filled_before(@container(id).end_place) == @filled_before(@spots[id].place + 1)
+}
+
+fn Layout.container(self, id: SlotId) -> Spot {
+  @spots[@spots[id].parent else panic("the whole document is in no container")]
+}
+
+fn Layout.index(self, id: SlotId) -> Size {
+  @filled_before(@spots[id].place) - @filled_before(@container(id).first_place)
+}
+
+fn Layout.add_count(edit self, id: SlotId, amount: Int) {
+  if id == 0 { return }  // The whole document has no place.
+  var at = @spots[id].place + 1
+  while at < @counts.size {
+    @counts[at] += amount
+    at += at & -at
+  }
+}
+
+fn Layout.filled_before(self, place: Size) -> Int {
+  var total = 0, at: Int = place
+  while at > 0 {
+    total += @counts[at]
+    at -= at & -at
+  }
+
+  total
+}

@@ -1,0 +1,124 @@
+// Decides what happens to each part of the document, without yet writing any operations.
+
+import ./alignment { Row }
+import ./outline { NodeId, Outline }
+
+pub type SlotId = Size
+
+pub type Fate =
+  | same
+  | edited  // A list or an object, whose children have slots of their own.
+  | removed
+  | written  // The patch carries the new value, which overwrites the old one if there is one.
+
+// A spot in the document, and the old and new values that it holds.
+//
+// A container has a row of places, which is in order for both its old and its new children. So a
+// child's index, at any point in the patch, is the number of filled places before its own.
+pub data Slot {
+  parent: SlotId?,
+  before: NodeId?,
+  after: NodeId?,
+  fate: Fate,
+  old_place: Size = 0,
+  new_place: Size = 0,
+  first_child: SlotId = 0,
+  child_count: Size = 0,
+  place_count: Size = 0,
+}
+
+pub fn Slot.old_id(self) -> NodeId { @before else panic("the slot has an old value") }
+
+pub fn Slot.new_id(self) -> NodeId { @after else panic("the slot has a new value") }
+
+pub fn Slot.is_displaced(self) -> Bool { @old_place != @new_place }
+
+// The choices that earlier plans showed to be too long, by new node.
+pub data Lessons { not_edited: Set<NodeId> = Set() }
+
+// Slot 0 is the whole document, and a parent comes before its children. `order` lists the slots
+// that have something to do, in the order of the document.
+pub data Plan { slots: List<Slot>, order: List<SlotId> = [] }
+
+pub fn Plan.new(outline: Outline, lessons: Lessons) -> Plan {
+  var plan = Plan { slots: [new_slot(outline, lessons, none, 0, outline.new_root)] }
+  var id = 0
+  while id < plan.slots.size {
+    if plan.slots[id].fate is :edited { plan.add_aligned_children(outline, lessons, id) }
+    id += 1
+  }
+
+  var pending: List<SlotId> = [0]
+  while pending.pop() is some(next) {
+    slot = plan.slots[next]
+    if slot.fate is :same and not slot.is_displaced() { continue }
+    plan.order.push(next)
+    for child in reverse slot.first_child..slot.first_child + slot.child_count {
+      pending.push(child)
+    }
+  }
+
+  plan
+}
+
+fn new_slot(
+  outline: Outline,
+  lessons: Lessons,
+  parent: SlotId?,
+  before: NodeId?,
+  after: NodeId?,
+) -> Slot {
+  Slot { parent, before, after, fate: fate_of(outline, lessons, before, after) }
+}
+
+fn fate_of(outline: Outline, lessons: Lessons, before: NodeId?, after: NodeId?) -> Fate {
+  new_id = after else return :removed
+  old_node = outline.nodes[before else return :written]
+  new_node = outline.nodes[new_id]
+  if old_node.shape == new_node.shape { return :same }
+  if lessons.not_edited.has(new_id) { return :written }
+  match (old_node.value, new_node.value) {
+    (:list(_), :list(_)) | (:object(_), :object(_)) => :edited
+    else => :written
+  }
+}
+
+fn Plan.add_aligned_children(edit self, outline: Outline, lessons: Lessons, id: SlotId) {
+  old_node = outline.nodes[@slots[id].old_id()]
+  new_node = outline.nodes[@slots[id].new_id()]
+  rows = alignment.align(outline, old_node, new_node)
+  var vacated_places = Map<Size, Size>()
+  for place, row in rows {
+    if row is :vacated(at) { vacated_places[at] = place }
+  }
+
+  first_child = @slots.size
+  for place, row in rows {
+    if row is :vacated(_) { continue }
+    before: NodeId? = if row is :removed(at) | :kept(at, _) | :displaced(at, _) {
+      old_node.first_child + at
+    } else {
+      none
+    }
+
+    after: NodeId? = if row is :added(at) | :kept(_, at) | :displaced(_, at) {
+      new_node.first_child + at
+    } else {
+      none
+    }
+
+    old_place = if row is :displaced(at, _) { vacated_places[at] } else { place }
+    @slots.push(Slot {
+      ..new_slot(outline, lessons, id, before, after),
+      old_place,
+      new_place: place,
+    })
+  }
+
+  @slots[id] = Slot {
+    ..@slots[id],
+    first_child,
+    child_count: @slots.size - first_child,
+    place_count: rows.size,
+  }
+}
