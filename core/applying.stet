@@ -2,7 +2,7 @@
 
 import ./change { Action, Reason, Reversal, change }
 import ./patch { Operation, Patch }
-import ./paths { Path }
+import ./paths { Path, is_inside }
 import ./value { Value }
 
 // The operation that stopped a patch: its index from 0, its "op" and its "path".
@@ -116,10 +116,6 @@ fn move(
   moved = document.get_near(destination, edit near) else panic("the value was just put there")
   undo.push(as_operation(taken.action, source, moved))
   undo.push(as_operation(placed.action, destination, held))
-}
-
-fn is_inside(path: [Text], outer: [Text]) -> Bool {
-  path.size > outer.size and path[..outer.size] == outer
 }
 
 // Returns the path with its final "-" turned into an index, if it appended to a list.

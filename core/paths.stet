@@ -10,6 +10,11 @@ pub fn index_of(step: Str) -> Size? {
   Size.of(try step.bytes.parse_digits(10))
 }
 
+// Returns true if `path` leads to a part of the value at `outer`, and not to all of it.
+pub fn is_inside(path: [Text], outer: [Text]) -> Bool {
+  path.size > outer.size and path[..outer.size] == outer
+}
+
 // Returns the path as a JSON Pointer, such as "/users/0/name".
 pub fn pointer(path: [Text]) -> Text {
   var out = ""

@@ -156,7 +156,7 @@ pub fn Value.of_tree(tree: json.Tree) -> Value {
 }
 
 // Returns an object. The names have to be distinct, and there has to be a value for each.
-internal fn Value.of_members(take names: List<Text>, take values: List<Value>) -> Value {
+pub fn Value.of_members(take names: List<Text>, take values: List<Value>) -> Value {
   require names.size == values.size
 
   :object(Members { names, values })

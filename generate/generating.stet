@@ -9,11 +9,21 @@ import ./script { Script }
 
 const empty_replace_cost = `{"op":"replace","path":,"value":},`.size
 
+// Most documents settle in two or three rounds. But replacing one subtree can spoil a move into the
+// next, and so on down a chain, with a round for each. So after this many, each round stops
+// fetching values of twice the size, which ends any chain.
+const free_rounds = 6
+
 pub fn generate(before: Value, after: Value) -> Patch {
   outline = Outline.new(before, after)
   room = replace_cost(outline, outline.new_root)
-  var lessons = Lessons {}
+  var lessons = Lessons {}, round = 0
   loop {
+    round += 1
+    if round > free_rounds {
+      lessons.min_fetched_size = max(32, 2 * lessons.min_fetched_size)
+    }
+
     draft = Plan.new(outline, lessons)
     written = script.write(outline, draft, room)
     if learn(edit lessons, outline, draft, written) { continue }
@@ -33,6 +43,10 @@ fn learn(edit lessons: Lessons, outline: Outline, draft: Plan, written: Script) 
     if slot.fate is :edited and replace_cost(outline, slot.new_id()) < costs[id] {
       costs[id] = replace_cost(outline, slot.new_id())
       _ = lessons.not_edited.add(slot.new_id())
+      has_learned = true
+    } else if written.written_costs.get(id) is some(cost) and cost < costs[id] {
+      costs[id] = cost
+      _ = lessons.not_fetched.add(slot.new_id())
       has_learned = true
     }
 

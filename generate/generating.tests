@@ -69,3 +69,23 @@ test "the choice is made to the byte, and a tie keeps the edits" {
   expect changes("[1,\"{filler}\",2]", "[3,\"{filler}\",4]") == "replace /0 3; replace /2 4"
   expect changes("[1,\"{filler[1..]}\",2]", "[3,\"{filler[1..]}\",4]").starts_with("replace  [3,")
 }
+
+test "a value that's removed in one place and added in another is moved" {
+  expect changes(`{"a":1,"z":#z}`, `{"b":1,"z":#z}`) == "move /a /b @0"
+  expect changes(`[#a,#b,#c]`, `[#b,#c,#a]`) == "move /0 /2"
+  expect changes(`{"x":[#a,#b],"y":[#c]}`, `{"x":[#b],"y":[#c,#a]}`) == "move /x/0 /y/1"
+  expect changes(`{"x":[#c],"y":[#a,#b]}`, `{"x":[#a,#c],"y":[#b]}`) == "move /y/0 /x/0"
+}
+
+test "a moved value may overwrite a member or an item" {
+  expect changes(`{"a":#a,"b":#b}`, `{"b":#a}`) == "move /a /b"
+  expect changes(`{"a":#a,"b":[1,#b]}`, `{"b":[#a,#b]}`) == "move /a /b/0; remove /b/1"
+}
+
+test "a value is moved into a new subtree" {
+  expect changes(`{"a":#a}`, `{"b":{"c":[1,#a,2]}}`) == `add /b {"c":[1,2]}; move /a /b/c/1`
+}
+
+test "an item that joins the next one is copied, since that move would look like one into itself" {
+  expect changes(`[#a,[#b]]`, `[[#b,#a]]`) == "copy /0 /1/1; remove /0"
+}

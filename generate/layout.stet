@@ -18,7 +18,8 @@ data Spot {
 // `counts` is a Fenwick tree of the filled places.
 pub type Layout { spots: List<Spot>, counts: List<Int> }
 
-// Returns the layout of the old document.
+// Returns the layout of the old document. The parts of a written value start out filled too, since
+// they arrive with it.
 pub fn Layout.new(outline: Outline, plan: Plan) -> Layout {
   from outline
 
@@ -44,7 +45,7 @@ pub fn Layout.new(outline: Outline, plan: Plan) -> Layout {
     })
 
     next_place += slot.place_count
-    if slot.before is not none { layout.fill(id) }
+    if slot.before is not none or slot.fate is :included { layout.fill(id) }
   }
 
   layout
@@ -71,6 +72,12 @@ pub fn Layout.path(self, id: SlotId) -> Path {
   }
 
   path.reverse()
+  path
+}
+
+pub fn Layout.next_item_path(self, id: SlotId) -> Path {
+  var path = @path(id)
+  path[path.size - 1] = "{@index(id) + 1}"
   path
 }
 

@@ -2,6 +2,7 @@
 
 import ./alignment { Row }
 import ./outline { NodeId, Outline }
+import ./sources { Source, Sources, empty_fetch_cost }
 
 pub type SlotId = Size
 
@@ -10,6 +11,8 @@ pub type Fate =
   | edited  // A list or an object, whose children have slots of their own.
   | removed
   | written  // The patch carries the new value, which overwrites the old one if there is one.
+  | included  // A part of a written value.
+  | fetched(Source)  // The new value is taken from elsewhere, and overwrites any old one.
 
 // A spot in the document, and the old and new values that it holds.
 //
@@ -34,7 +37,11 @@ pub fn Slot.new_id(self) -> NodeId { @after else panic("the slot has a new value
 pub fn Slot.is_displaced(self) -> Bool { @old_place != @new_place }
 
 // The choices that earlier plans showed to be too long, by new node.
-pub data Lessons { not_edited: Set<NodeId> = Set() }
+pub data Lessons {
+  not_edited: Set<NodeId> = Set(),
+  not_fetched: Set<NodeId> = Set(),
+  min_fetched_size: Size = 0,
+}
 
 // Slot 0 is the whole document, and a parent comes before its children. `order` lists the slots
 // that have something to do, in the order of the document.
@@ -48,8 +55,12 @@ pub fn Plan.new(outline: Outline, lessons: Lessons) -> Plan {
     id += 1
   }
 
-  var pending: List<SlotId> = [0]
+  var sources = Sources.new(outline, plan.slots), pending: List<SlotId> = [0]
   while pending.pop() is some(next) {
+    if plan.slots[next].fate is :written | :included {
+      plan.choose_arrival(outline, lessons, edit sources, next)
+    }
+
     slot = plan.slots[next]
     if slot.fate is :same and not slot.is_displaced() { continue }
     plan.order.push(next)
@@ -59,6 +70,43 @@ pub fn Plan.new(outline: Outline, lessons: Lessons) -> Plan {
   }
 
   plan
+}
+
+// Fetches a new value if it can. Otherwise gives its children slots, so that they may be fetched.
+fn Plan.choose_arrival(
+  edit self,
+  outline: Outline,
+  lessons: Lessons,
+  edit sources: Sources,
+  id: SlotId,
+) {
+  new_id = @slots[id].new_id()
+  node = outline.nodes[new_id]
+  may_fetch = node.size >= lessons.min_fetched_size and not lessons.not_fetched.has(new_id)
+  if may_fetch and sources.claim_one(outline, @slots, id) is some(source) {
+    @slots[id].fate = :fetched(source)
+    return
+  }
+
+  if node.size <= empty_fetch_cost { return }
+  count = outline.children(node).size
+  @slots[id] = Slot {
+    ..@slots[id],
+    first_child: @slots.size,
+    child_count: count,
+    place_count: count,
+  }
+
+  for at in 0..count {
+    @slots.push(Slot {
+      parent: id,
+      before: none,
+      after: node.first_child + at,
+      fate: :included,
+      old_place: at,
+      new_place: at,
+    })
+  }
 }
 
 fn new_slot(

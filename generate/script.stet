@@ -1,21 +1,39 @@
 // Turns a plan into operations, and measures them.
 
 import ../core/patch { Operation }
+import ../core/paths
+import ../core/value { Value }
 import ./layout { Layout }
 import ./outline { Outline }
 import ./plan { Plan, SlotId }
 
-// `costs` has the bytes that each slot's own operations take, each with its comma.
+// `costs` has the bytes that each slot's own operations take, each with its comma. For each fetched
+// slot, `written_costs` has what it would take to send the value instead.
 //
 // A plan that's longer than `room` is sure to be rejected, so its operations stop being kept. In a
 // deep document, their paths could otherwise take far more memory than the document does.
-pub data Script { operations: List<Operation> = [], costs: List<Int>, room: Int }
+pub data Script {
+  operations: List<Operation> = [],
+  costs: List<Int>,
+  written_costs: Map<SlotId, Int> = Map(),
+  room: Int,
+}
 
-type Writer { outline: read Outline, plan: read Plan, layout: Layout, script: Script }
+type Writer {
+  outline: read Outline,
+  plan: read Plan,
+  layout: Layout,
+  script: Script,
+  moved_slots: Set<SlotId> = Set(),
+}
 
 pub fn write(outline: Outline, plan: Plan, room: Int) -> Script {
   script = Script { costs: List.filled(plan.slots.size, 0), room }
   var writer = Writer { outline, plan, layout: Layout.new(outline, plan), script }
+  for slot in plan.slots {
+    if slot.fate is :fetched(:removed_slot(source)) { _ = writer.moved_slots.add(source) }
+  }
+
   for id in plan.order { writer.visit(id) }
   writer.script
 }
@@ -32,9 +50,10 @@ fn Writer.emit(edit self, payer: SlotId, take operation: Operation) {
 fn Writer.visit(edit self, id: SlotId) {
   if @plan.slots[id].is_displaced() { @displace(id) }
   match @plan.slots[id].fate {
-    :same | :edited => {}
-    :removed => @remove(id)
+    :same | :edited | :included => {}
+    :removed => if not @moved_slots.has(id) { @remove(id, payer: id) }
     :written => @write_value(id)
+    :fetched(:removed_slot(source)) => @move_from(source, id)
   }
 }
 
@@ -47,20 +66,81 @@ fn Writer.displace(edit self, id: SlotId) {
   @emit(container, :move(source, @layout.path(id), @layout.position(id)))
 }
 
-fn Writer.remove(edit self, id: SlotId) {
-  @emit(id, :remove(@layout.path(id)))
+fn Writer.remove(edit self, id: SlotId, payer: SlotId) {
+  @emit(payer, :remove(@layout.path(id)))
   @layout.vacate(id)
 }
 
 fn Writer.write_value(edit self, id: SlotId) {
+  @emit(id, @writing(id, @included_value(id)))
+  if @plan.slots[id].before is none { @layout.fill(id) }
+}
+
+fn Writer.writing(self, id: SlotId, take written: Value) -> Operation {
+  path = @layout.path(id)
+  if @plan.slots[id].before is none {
+    :add(path, written, @stated_position(id))
+  } else {
+    :replace(path, written)
+  }
+}
+
+// Returns the slot's new value, without the parts that will be fetched into it.
+fn Writer.included_value(self, id: SlotId) -> Value {
   slot = @plan.slots[id]
-  written = @outline.nodes[slot.new_id()].value
-  if slot.before is not none { return @emit(id, :replace(@layout.path(id), written)) }
-  @emit(id, :add(@layout.path(id), written, @stated_position(id)))
-  @layout.fill(id)
+  whole = @outline.nodes[slot.new_id()].value
+  if slot.child_count == 0 { return whole }
+
+  var names = List<Text>(), values = List<Value>()
+  for child in slot.first_child..slot.first_child + slot.child_count {
+    if @plan.slots[child].fate is not :included { continue }
+    if whole is :object(_) { names.push(@outline.nodes[@plan.slots[child].new_id()].name) }
+    values.push(@included_value(child))
+  }
+
+  if whole is :list(_) { :list(values) } else { Value.of_members(names, values) }
+}
+
+fn Writer.move_from(edit self, source: SlotId, id: SlotId) {
+  source_path = @layout.path(source)
+  @script.written_costs[id] = @written_cost(id) + cost_of(:remove(source_path))
+
+  // A move's destination is found after its source has been taken out.
+  @layout.vacate(source)
+  if paths.is_inside(@layout.path(id), source_path) {
+    // The destination has shifted to the source's index, and the RFC forbids such a move.
+    @layout.fill(source)
+    @fetch(id, :copy(source_path, @layout.path(id), @stated_position(id)))
+    @remove(source, payer: id)
+  } else {
+    @fetch(id, :move(source_path, @layout.path(id), @stated_position(id)))
+  }
+}
+
+fn Writer.fetch(edit self, id: SlotId, take operation: Operation) {
+  @emit(id, operation)
+  if @plan.slots[id].before is none {
+    @layout.fill(id)
+  } else if @layout.is_item(id) {
+    // In a list, the value was inserted in front of the one that it replaces.
+    @emit(id, :remove(@layout.next_item_path(id)))
+  }
+}
+
+// Returns the bytes that it would take to send the slot's new value, where it's now fetched.
+fn Writer.written_cost(self, id: SlotId) -> Int {
+  slot = @plan.slots[id]
+  node = @outline.nodes[slot.new_id()]
+  is_part = slot.parent is some(parent) and @plan.slots[parent].fate is :written | :included
+  if is_part { return node.name.size + node.size }
+  cost_of(@writing(id, :null)) - "null".size + node.size
 }
 
 // A new member goes last unless its position is given.
 fn Writer.stated_position(self, id: SlotId) -> Size? {
-  if @layout.is_last(id) { none } else { @layout.position(id) }
+  if @plan.slots[id].before is not none or @layout.is_last(id) {
+    none
+  } else {
+    @layout.position(id)
+  }
 }
