@@ -2,7 +2,7 @@
 // and subtrees repeat.
 
 import json { Tree }
-import pathpatch { Operation, Path, Value }
+import pathpatch { Operation, Patch, Path, Value }
 import random { Rng }
 
 const names: List<Text> = ["a", "b", "c", "0", "1", "-", "", "~", "~0", "x/\"é\n"]
@@ -78,4 +78,26 @@ pub fn random_operation(edit rng: Rng, document: Value) -> Operation {
       if rng.below(4) > 0 and document.get(source) is some(found) { found } else { fresh },
     )
   }
+}
+
+// Returns the document after a few random operations.
+pub fn mutated(edit rng: Rng, document: Value) -> Value {
+  var changed = document
+  for _ in 0..=rng.below(8) {
+    operation = random_operation(edit rng, changed)
+
+    // Changing the whole document would leave little to find.
+    if operation.path().is_empty() and rng.below(10) > 0 { continue }
+    _ = pathpatch.apply_in_place(edit changed, Patch { operations: [operation] }) catch _ {}
+  }
+
+  changed
+}
+
+// Returns two documents, which are usually related.
+pub fn random_pair(edit rng: Rng) -> (Value, Value) {
+  var first = random_value(edit rng, 3)
+  while first.json().size < 200 and rng.below(10) > 0 { first = random_value(edit rng, 3) }
+  second = if rng.below(8) == 0 { random_value(edit rng, 3) } else { mutated(edit rng, first) }
+  if rng.below(2) == 0 { (first, second) } else { (second, first) }
 }
