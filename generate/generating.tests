@@ -89,3 +89,26 @@ test "a value is moved into a new subtree" {
 test "an item that joins the next one is copied, since that move would look like one into itself" {
   expect changes(`[#a,[#b]]`, `[[#b,#a]]`) == "copy /0 /1/1; remove /0"
 }
+
+test "a value that stays where it is, or that the patch has written, is copied" {
+  expect changes(`{"a":[#a]}`, `{"a":[#a],"b":#a}`) == "copy /a/0 /b"
+  expect changes(`{"z":#z}`, `{"z":#z,"a":[#a],"b":#a}`) == "add /a [#a]; copy /a/0 /b"
+  expect changes(`{"a":#a}`, `{"b":#a,"c":#a}`) == "copy /a /c; move /a /b @0"
+}
+
+test "a value isn't copied if its path is longer" {
+  expect changes(`{"long name":1,"z":#z}`, `{"long name":1,"z":#z,"b":1}`) == "add /b 1"
+}
+
+test "a value is copied before it's overwritten, edited or removed with its parent" {
+  expect changes(`{"new":#a,"old":#b}`, `{"new":#c,"old":#a}`) == "copy /new /old; replace /new #c"
+  expect changes(`{"a":[#a,1]}`, `{"a":[#a,2],"b":[#a,1]}`) == "copy /a /b; replace /a/1 2"
+  expect changes(`{"a":[#a,1]}`, `{"b":[#a,2]}`) == "add /b [2]; copy /a/0 /b/0; remove /a"
+  expect changes(`{"a":[#a]}`, `[#a]`) == "copy /a "
+}
+
+test "values that trade places, or get wrapped, go by way of a spare place" {
+  expect changes(`{"a":#a,"b":#b}`, `{"a":#b,"b":#a}`) == "copy /b /_0; copy /a /b; move /_0 /a"
+  expect changes(`{"_0":#a}`, `{"_0":[#a]}`) == "copy /_0 /_1; replace /_0 []; move /_1 /_0/0"
+  expect changes(`[#a]`, `[[#a]]`) == "copy /0 /1; replace /0 []; move /1 /0/0"
+}

@@ -8,7 +8,7 @@ import ./plan { Plan, SlotId }
 // Where a slot is now. The places of all containers are numbered together, each in one run.
 data Spot {
   parent: SlotId?,
-  name: Str,
+  name: Text,
   is_list: Bool,
   place: Size,
   first_place: Size,
@@ -16,39 +16,58 @@ data Spot {
 }
 
 // `counts` is a Fenwick tree of the filled places.
-pub type Layout { spots: List<Spot>, counts: List<Int> }
+pub type Layout { spots: List<Spot>, counts: List<Int>, next_spare: Size }
 
-// Returns the layout of the old document. The parts of a written value start out filled too, since
-// they arrive with it.
-pub fn Layout.new(outline: Outline, plan: Plan) -> Layout {
-  from outline
-
+// Returns the layout of the old document, with `spares` empty places at the end of its top level.
+// The parts of a written value start out filled too, since they arrive with it.
+pub fn Layout.new(outline: Outline, plan: Plan, spares: Size) -> Layout {
+  place_count = plan.slots.sum(slot => slot.place_count) + spares
   var layout = Layout {
     spots: [],
-    counts: List.filled(plan.slots.sum(slot => slot.place_count) + 1, 0),
+    counts: List.filled(place_count + 1, 0),
+    next_spare: plan.slots[0].place_count,
   }
 
-  var next_place = 0
+  var first_place = 0
   for id, slot in plan.slots {
     node = outline.nodes[slot.after else slot.old_id()]
+    end_place = first_place + slot.place_count + if id == 0 { spares } else { 0 }
+    place = if slot.parent is some(parent) {
+      layout.spots[parent].first_place + slot.old_place
+    } else {
+      0
+    }
+
+    is_list = node.value is :list(_)
     layout.spots.push(Spot {
       parent: slot.parent,
       name: node.name,
-      is_list: node.value is :list(_),
-      place: if slot.parent is some(parent) {
-        layout.spots[parent].first_place + slot.old_place
-      } else {
-        0
-      },
-      first_place: next_place,
-      end_place: next_place + slot.place_count,
+      is_list,
+      place,
+      first_place,
+      end_place,
     })
 
-    next_place += slot.place_count
     if slot.before is not none or slot.fate is :included { layout.fill(id) }
+    first_place = end_place
   }
 
   layout
+}
+
+// Returns a new, empty slot in the next spare place.
+pub fn Layout.add_spare(edit self, name: Str) -> SlotId {
+  @spots.push(Spot {
+    parent: 0,
+    name,
+    is_list: false,
+    place: @next_spare,
+    first_place: 0,
+    end_place: 0,
+  })
+
+  @next_spare += 1
+  @spots.size - 1
 }
 
 pub fn Layout.fill(edit self, id: SlotId) { @add_count(id, 1) }
@@ -90,7 +109,7 @@ pub fn Layout.is_last(self, id: SlotId) -> Bool {
   @filled_before(@container(id).end_place) == @filled_before(@spots[id].place + 1)
 }
 
-fn Layout.container(self, id: SlotId) -> Spot {
+fn Layout.container(self, id: SlotId) -> read Spot {
   @spots[@spots[id].parent else panic("the whole document is in no container")]
 }
 

@@ -23,15 +23,35 @@ pub data Node {
 }
 
 // The old document's nodes come first, from 0. In each document, shallower nodes come earlier.
-pub data Outline { nodes: List<Node>, new_root: NodeId }
+pub data Outline { nodes: List<Node>, new_root: NodeId, old_twins: List<NodeId?> }
 
 pub fn Outline.new(before: Value, after: Value) -> Outline {
   var nodes = List<Node>()
   add_nodes(edit nodes, before)
   new_root = nodes.size
   add_nodes(edit nodes, after)
-  find_shapes(edit nodes)
-  Outline { nodes, new_root }
+  shape_count = find_shapes(edit nodes)
+
+  var old_twins: List<NodeId?> = List.filled(shape_count, none)
+  for id in reverse 1..new_root { old_twins[nodes[id].shape] = id }
+  Outline { nodes, new_root, old_twins }
+}
+
+// Returns the shallowest part of the old document that equals the node.
+pub fn Outline.old_twin(self, node: Node) -> NodeId? { @old_twins[node.shape] }
+
+// Returns the steps from a node down to one inside it.
+pub fn Outline.steps(self, outer: NodeId, inner: NodeId) -> List<Text> {
+  var steps = List<Text>(), at = inner
+  while at != outer {
+    parent = @nodes[at].parent else panic("one node is inside the other")
+    is_item = @nodes[parent].value is :list(_)
+    steps.push(if is_item { "{at - @nodes[parent].first_child}" } else { @nodes[at].name })
+    at = parent
+  }
+
+  steps.reverse()
+  steps
 }
 
 pub fn Outline.children(self, parent: Node) -> [Node] {
@@ -84,8 +104,9 @@ fn digit_count(number: Size) -> Size {
 }
 
 // A shape's key is the value's JSON with each child's shape in place of the child. Keys are
-// compared in full, so two values can't be confused as they could by a hash.
-fn find_shapes(edit nodes: [Node]) {
+// compared in full, so two values can't be confused as they could by a hash. Returns how many
+// shapes there are.
+fn find_shapes(edit nodes: [Node]) -> Size {
   var shapes = Map<Text, Shape>(), key = ""
   for id in reverse 0..nodes.size {
     key.clear()
@@ -96,6 +117,8 @@ fn find_shapes(edit nodes: [Node]) {
     nodes[id].shape = shapes.get_or_insert(key, unused)
     nodes[id].size = size
   }
+
+  shapes.size
 }
 
 // Returns the size of the value's own JSON.

@@ -88,6 +88,7 @@ fn Plan.choose_arrival(
     return
   }
 
+  sources.add_written(node.shape, id)
   if node.size <= empty_fetch_cost { return }
   count = outline.children(node).size
   @slots[id] = Slot {

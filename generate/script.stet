@@ -1,10 +1,13 @@
 // Turns a plan into operations, and measures them.
+//
+// The copies from the old document come first, while their sources are intact. Everything else
+// follows in the order of the document.
 
 import ../core/patch { Operation }
 import ../core/paths
 import ../core/value { Value }
 import ./layout { Layout }
-import ./outline { Outline }
+import ./outline { NodeId, Outline }
 import ./plan { Plan, SlotId }
 
 // `costs` has the bytes that each slot's own operations take, each with its comma. For each fetched
@@ -24,14 +27,32 @@ type Writer {
   plan: read Plan,
   layout: Layout,
   script: Script,
-  moved_slots: Set<SlotId> = Set(),
+
+  // The slots that need no visit: those that a move empties, and those that were filled early.
+  settled: Set<SlotId> = Set(),
+
+  // For each slot, how many copies from its old value are still to be made.
+  readers: Map<SlotId, Int> = Map(),
+
+  // For each copy that couldn't go straight to its slot, the spare slot where it waits.
+  staged: Map<SlotId, SlotId> = Map(),
+  top_names: Set<Text> = Set(),
+  next_spare_number: Int = 0,
 }
 
 pub fn write(outline: Outline, plan: Plan, room: Int) -> Script {
+  spares = plan.slots.count(slot => slot.fate is :fetched(:old_node(_, _)))
   script = Script { costs: List.filled(plan.slots.size, 0), room }
-  var writer = Writer { outline, plan, layout: Layout.new(outline, plan), script }
+  var writer = Writer { outline, plan, layout: Layout.new(outline, plan, spares), script }
   for slot in plan.slots {
-    if slot.fate is :fetched(:removed_slot(source)) { _ = writer.moved_slots.add(source) }
+    if slot.fate is :fetched(:removed_slot(source)) { _ = writer.settled.add(source) }
+    if slot.fate is :fetched(:old_node(_, holder)) { writer.readers.increment(holder) }
+  }
+
+  for id in plan.order {
+    if plan.slots[id].fate is :fetched(:old_node(old_id, holder)) {
+      writer.copy_old(old_id, holder, id)
+    }
   }
 
   for id in plan.order { writer.visit(id) }
@@ -49,11 +70,70 @@ fn Writer.emit(edit self, payer: SlotId, take operation: Operation) {
 
 fn Writer.visit(edit self, id: SlotId) {
   if @plan.slots[id].is_displaced() { @displace(id) }
+  if @settled.has(id) { return }
   match @plan.slots[id].fate {
     :same | :edited | :included => {}
-    :removed => if not @moved_slots.has(id) { @remove(id, payer: id) }
+    :removed => @remove(id, payer: id)
     :written => @write_value(id)
     :fetched(:removed_slot(source)) => @move_from(source, id)
+    :fetched(:old_node(_, _)) => @move_from(@staged[id], id)
+    :fetched(:earlier_slot(source)) => @copy_from(@layout.path(source), id)
+  }
+}
+
+// Copies a part of the old document to its slot. If that would disturb the source of a later copy,
+// as when two values trade places, it's staged at the end of the document and moved from there.
+fn Writer.copy_old(edit self, old_id: NodeId, holder: SlotId, id: SlotId) {
+  // A part of a written value has nowhere to go until that value is there.
+  outer = @outermost_written(id)
+  if outer != id and not @settled.has(outer) and not @would_disturb_source(outer) {
+    @write_value(outer)
+    _ = @settled.add(outer)
+  }
+
+  @readers[holder] -= 1
+  source = @layout.path(holder) + @outline.steps(@plan.slots[holder].old_id(), old_id)
+  is_ready = if outer == id { not @would_disturb_source(id) } else { @settled.has(outer) }
+  if is_ready {
+    @copy_from(source, id)
+    _ = @settled.add(id)
+    return
+  }
+
+  spare = @layout.add_spare(@spare_name())
+  @staged[id] = spare
+  @emit(id, :copy(source, @layout.path(spare), none))
+  @layout.fill(spare)
+}
+
+// Returns the written slot that this one is a part of, or else the slot itself.
+fn Writer.outermost_written(self, id: SlotId) -> SlotId {
+  var at = id
+  while @plan.slots[at].parent is some(parent) and @plan.slots[parent].fate is not :edited {
+    at = parent
+  }
+
+  at
+}
+
+fn Writer.would_disturb_source(self, id: SlotId) -> Bool {
+  var at = id
+  while (@readers.get(at) else 0) == 0 { at = @plan.slots[at].parent else return false }
+  true
+}
+
+// Returns a name that no member at the top of either document has, nor any other spare slot.
+fn Writer.spare_name(edit self) -> Text {
+  if @top_names.is_empty() {
+    for root in [0, @outline.new_root] {
+      for member in @outline.children(@outline.nodes[root]) { _ = @top_names.add(member.name) }
+    }
+  }
+
+  loop {
+    name = "_{@next_spare_number}"
+    @next_spare_number += 1
+    if not @top_names.has(name) { return name }
   }
 }
 
@@ -103,7 +183,10 @@ fn Writer.included_value(self, id: SlotId) -> Value {
 
 fn Writer.move_from(edit self, source: SlotId, id: SlotId) {
   source_path = @layout.path(source)
-  @script.written_costs[id] = @written_cost(id) + cost_of(:remove(source_path))
+
+  // Without the move, a removed source would need an operation of its own.
+  removal_cost = if @staged.has(id) { 0 } else { cost_of(:remove(source_path)) }
+  @script.written_costs[id] = @written_cost(id) + removal_cost
 
   // A move's destination is found after its source has been taken out.
   @layout.vacate(source)
@@ -115,6 +198,11 @@ fn Writer.move_from(edit self, source: SlotId, id: SlotId) {
   } else {
     @fetch(id, :move(source_path, @layout.path(id), @stated_position(id)))
   }
+}
+
+fn Writer.copy_from(edit self, take source: List<Text>, id: SlotId) {
+  @script.written_costs[id] = @written_cost(id)
+  @fetch(id, :copy(source, @layout.path(id), @stated_position(id)))
 }
 
 fn Writer.fetch(edit self, id: SlotId, take operation: Operation) {
