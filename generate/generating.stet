@@ -6,8 +6,12 @@ import ../core/value { Value }
 import ./outline { NodeId, Outline }
 import ./plan { Lessons, Plan }
 import ./script { Script }
+import ./sources { empty_fetch_cost }
 
 const empty_replace_cost = `{"op":"replace","path":,"value":},`.size
+
+// About what a staged copy adds to each of its two operations.
+const spare_cost = `"/_00","position":0`.size
 
 // Most documents settle in two or three rounds. But replacing one subtree can spoil a move into the
 // next, and so on down a chain, with a round for each. So after this many, each round stops
@@ -17,6 +21,7 @@ const free_rounds = 6
 pub fn generate(before: Value, after: Value) -> Patch {
   outline = Outline.new(before, after)
   room = replace_cost(outline, outline.new_root)
+  savings = savings_by_copying(outline)
   var lessons = Lessons {}, round = 0
   loop {
     round += 1
@@ -26,7 +31,7 @@ pub fn generate(before: Value, after: Value) -> Patch {
 
     draft = Plan.new(outline, lessons)
     written = script.write(outline, draft, room)
-    if learn(edit lessons, outline, draft, written) { continue }
+    if learn(edit lessons, outline, savings, draft, written) { continue }
     if written.room < 0 {
       panic("an accepted plan is no longer than replacing the document")
     }
@@ -36,14 +41,23 @@ pub fn generate(before: Value, after: Value) -> Patch {
 }
 
 // Rules out each choice that's longer than its alternative, and returns true if there was one.
-fn learn(edit lessons: Lessons, outline: Outline, draft: Plan, written: Script) -> Bool {
+fn learn(
+  edit lessons: Lessons,
+  outline: Outline,
+  savings: [Int],
+  draft: Plan,
+  written: Script,
+) -> Bool {
   var costs = written.costs, has_learned = false
   for id in reverse draft.order {
     slot = draft.slots[id]
-    if slot.fate is :edited and replace_cost(outline, slot.new_id()) < costs[id] {
-      costs[id] = replace_cost(outline, slot.new_id())
-      _ = lessons.not_edited.add(slot.new_id())
-      has_learned = true
+    if slot.fate is :edited {
+      cost = replace_cost(outline, slot.new_id()) - savings[slot.new_id() - outline.new_root]
+      if cost < costs[id] {
+        costs[id] = cost
+        _ = lessons.not_edited.add(slot.new_id())
+        has_learned = true
+      }
     } else if written.written_costs.get(id) is some(cost) and cost < costs[id] {
       costs[id] = cost
       _ = lessons.not_fetched.add(slot.new_id())
@@ -58,4 +72,27 @@ fn learn(edit lessons: Lessons, outline: Outline, draft: Plan, written: Script) 
 
 fn replace_cost(outline: Outline, id: NodeId) -> Int {
   empty_replace_cost + outline.nodes[id].pointer_size + outline.nodes[id].size
+}
+
+// For each new node, a cautious guess at how much shorter replacing it gets by copying it, or its
+// parts, from the old document. It's what shows that a wrapped or unwrapped value is better copied
+// than edited member by member.
+fn savings_by_copying(outline: Outline) -> List<Int> {
+  root = outline.new_root
+  var savings = List.filled(outline.nodes.size - root, 0)
+  for id in reverse root..outline.nodes.size {
+    node = outline.nodes[id]
+    if outline.old_twin(node) is some(twin) {
+      staged_cost =
+        2 * (empty_fetch_cost + spare_cost) + outline.nodes[twin].pointer_size + node.pointer_size
+      savings[id - root] = max(savings[id - root], node.size - staged_cost)
+    }
+
+    // The whole document's parts can't be copied into it once it's overwritten.
+    if node.parent is some(parent) and parent != root {
+      savings[parent - root] += savings[id - root]
+    }
+  }
+
+  savings
 }

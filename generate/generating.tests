@@ -112,3 +112,11 @@ test "values that trade places, or get wrapped, go by way of a spare place" {
   expect changes(`{"_0":#a}`, `{"_0":[#a]}`) == "copy /_0 /_1; replace /_0 []; move /_1 /_0/0"
   expect changes(`[#a]`, `[[#a]]`) == "copy /0 /1; replace /0 []; move /1 /0/0"
 }
+
+test "a wrapped or unwrapped value is copied, and not edited part by part" {
+  numbers = "{List.filled_by(100, at => at).map(at => "{at}").join(",")}"
+  expect changes("\{\"a\":[[{numbers}]]\}", "\{\"a\":[{numbers}]\}") == "copy /a/0 /a"
+  expect changes("[[{numbers}]]", "[{numbers}]") == "copy /0 "
+  expect changes("\{\"a\":[{numbers}]\}", "\{\"a\":[[{numbers}]]\}")
+    == "copy /a /_0; replace /a []; move /_0 /a/0"
+}
