@@ -18,7 +18,12 @@ pub type Failure = applying.Failure
 pub type Reason = change.Reason
 
 // Returns a patch that turns `before` into exactly `after`.
-pub fn diff(before: Value, after: Value) -> Patch { generating.generate(before, after) }
+//
+// With `with_tests`, it begins by testing each value that it will remove, overwrite, move or copy,
+// and it won't add a member over one that exists.
+pub fn diff(before: Value, after: Value, with_tests: Bool = false) -> Patch {
+  generating.generate(before, after, with_tests)
+}
 
 // A patched document, and the patch that turns it back into the original.
 pub data Applied { document: Value, undo: Patch }

@@ -9,6 +9,7 @@ import ./script { Script }
 import ./sources { empty_fetch_cost }
 
 const empty_replace_cost = `{"op":"replace","path":,"value":},`.size
+const empty_test_cost = `{"op":"test","path":,"value":},`.size
 
 // About what a staged copy adds to each of its two operations.
 const spare_cost = `"/_00","position":0`.size
@@ -18,9 +19,10 @@ const spare_cost = `"/_00","position":0`.size
 // fetching values of twice the size, which ends any chain.
 const free_rounds = 6
 
-pub fn generate(before: Value, after: Value) -> Patch {
+pub fn generate(before: Value, after: Value, with_tests: Bool) -> Patch {
   outline = Outline.new(before, after)
   room = replace_cost(outline, outline.new_root)
+    + if with_tests { test_cost(outline, 0) } else { 0 }
   savings = savings_by_copying(outline)
   var lessons = Lessons {}, round = 0
   loop {
@@ -29,7 +31,7 @@ pub fn generate(before: Value, after: Value) -> Patch {
       lessons.min_fetched_size = max(32, 2 * lessons.min_fetched_size)
     }
 
-    draft = Plan.new(outline, lessons)
+    draft = Plan.new(outline, lessons, with_tests)
     written = script.write(outline, draft, room)
     if learn(edit lessons, outline, savings, draft, written) { continue }
     if written.room < 0 {
@@ -52,7 +54,13 @@ fn learn(
   for id in reverse draft.order {
     slot = draft.slots[id]
     if slot.fate is :edited {
-      cost = replace_cost(outline, slot.new_id()) - savings[slot.new_id() - outline.new_root]
+      var cost = replace_cost(outline, slot.new_id())
+      if not draft.with_tests {
+        cost -= savings[slot.new_id() - outline.new_root]
+      } else if not (slot.parent is some(parent) and written.tested.has(parent)) {
+        cost += test_cost(outline, slot.old_id())
+      }
+
       if cost < costs[id] {
         costs[id] = cost
         _ = lessons.not_edited.add(slot.new_id())
@@ -72,6 +80,10 @@ fn learn(
 
 fn replace_cost(outline: Outline, id: NodeId) -> Int {
   empty_replace_cost + outline.nodes[id].pointer_size + outline.nodes[id].size
+}
+
+fn test_cost(outline: Outline, id: NodeId) -> Int {
+  empty_test_cost + outline.nodes[id].pointer_size + outline.nodes[id].size
 }
 
 // For each new node, a cautious guess at how much shorter replacing it gets by copying it, or its

@@ -21,9 +21,9 @@ fn shortened(text: Str) -> Text {
 }
 
 // Returns the patch in short, such as "move /a /b @0; remove /c", after checking that it works.
-fn changes(before: Str, after: Str) -> Text {
+fn changes(before: Str, after: Str, with_tests: Bool = false) -> Text {
   var document = Value.parse(expanded(before))
-  generated = generate(document, Value.parse(expanded(after)))
+  generated = generate(document, Value.parse(expanded(after)), with_tests)
   _ = applying.apply_in_place(edit document, generated)
   expect document.json() == expanded(after)
 
@@ -119,4 +119,26 @@ test "a wrapped or unwrapped value is copied, and not edited part by part" {
   expect changes("[[{numbers}]]", "[{numbers}]") == "copy /0 "
   expect changes("\{\"a\":[{numbers}]\}", "\{\"a\":[[{numbers}]]\}")
     == "copy /a /_0; replace /a []; move /_0 /a/0"
+}
+
+fn tested_changes(before: Str, after: Str) -> Text { changes(before, after, with_tests: true) }
+
+test "tests come first, at the old paths, for what's destroyed or moved" {
+  expect tested_changes(`[1,#a,2,#b]`, `[#a,3,#b]`)
+    == "test /0 1; test /2 2; remove /0; replace /1 3"
+  expect tested_changes(`{"a":#a}`, `{"b":#a}`) == "test /a #a; move /a /b @0"
+  expect tested_changes(`[[#a,0],#b,#c]`, `[#b,#c,[#a,1]]`)
+    == "test /0 [#a,0]; move /0 /2; replace /2/1 1"
+  expect tested_changes(`{"a":#a,"b":1,"c":2}`, `{"b":1,"c":2,"a":#a}`) == "move /a /a @2"
+}
+
+test "a tested patch copies only from what it tests, and says that a member is new" {
+  expect tested_changes(`{"a":#a}`, `{"a":#a,"b":#a}`) == "add /b #a @1"
+  expect tested_changes(`{"a":#a,"b":1}`, `{"a":2,"b":#a}`)
+    == "test /a #a; test /b 1; copy /a /b; replace /a 2"
+}
+
+test "the tests count toward the choice between editing and replacing" {
+  expect tested_changes(`{"a":#a,"b":[1,2,3]}`, `{"a":#a,"b":[4,2,6]}`)
+    == "test /b [1,2,3]; replace /b [4,2,6]"
 }

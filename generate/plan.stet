@@ -36,6 +36,9 @@ pub fn Slot.new_id(self) -> NodeId { @after else panic("the slot has a new value
 
 pub fn Slot.is_displaced(self) -> Bool { @old_place != @new_place }
 
+// Returns true if the slot's old value doesn't survive there.
+pub fn Slot.loses_old_value(self) -> Bool { @before is not none and @fate is not :same | :edited }
+
 // The choices that earlier plans showed to be too long, by new node.
 pub data Lessons {
   not_edited: Set<NodeId> = Set(),
@@ -45,17 +48,17 @@ pub data Lessons {
 
 // Slot 0 is the whole document, and a parent comes before its children. `order` lists the slots
 // that have something to do, in the order of the document.
-pub data Plan { slots: List<Slot>, order: List<SlotId> = [] }
+pub data Plan { slots: List<Slot>, order: List<SlotId> = [], with_tests: Bool }
 
-pub fn Plan.new(outline: Outline, lessons: Lessons) -> Plan {
-  var plan = Plan { slots: [new_slot(outline, lessons, none, 0, outline.new_root)] }
+pub fn Plan.new(outline: Outline, lessons: Lessons, with_tests: Bool) -> Plan {
+  var plan = Plan { slots: [new_slot(outline, lessons, none, 0, outline.new_root)], with_tests }
   var id = 0
   while id < plan.slots.size {
     if plan.slots[id].fate is :edited { plan.add_aligned_children(outline, lessons, id) }
     id += 1
   }
 
-  var sources = Sources.new(outline, plan.slots), pending: List<SlotId> = [0]
+  var sources = Sources.new(outline, plan.slots, with_tests), pending: List<SlotId> = [0]
   while pending.pop() is some(next) {
     if plan.slots[next].fate is :written | :included {
       plan.choose_arrival(outline, lessons, edit sources, next)

@@ -1,7 +1,7 @@
 // Turns a plan into operations, and measures them.
 //
-// The copies from the old document come first, while their sources are intact. Everything else
-// follows in the order of the document.
+// Any tests come first, and then the copies from the old document, while their sources are intact.
+// Everything else follows in the order of the document.
 
 import ../core/patch { Operation }
 import ../core/paths
@@ -11,7 +11,8 @@ import ./outline { NodeId, Outline }
 import ./plan { Plan, SlotId }
 
 // `costs` has the bytes that each slot's own operations take, each with its comma. For each fetched
-// slot, `written_costs` has what it would take to send the value instead.
+// slot, `written_costs` has what it would take to send the value instead. `tested` has the slots
+// whose whole old value a test covers.
 //
 // A plan that's longer than `room` is sure to be rejected, so its operations stop being kept. In a
 // deep document, their paths could otherwise take far more memory than the document does.
@@ -19,6 +20,7 @@ pub data Script {
   operations: List<Operation> = [],
   costs: List<Int>,
   written_costs: Map<SlotId, Int> = Map(),
+  tested: Set<SlotId> = Set(),
   room: Int,
 }
 
@@ -49,6 +51,10 @@ pub fn write(outline: Outline, plan: Plan, room: Int) -> Script {
     if slot.fate is :fetched(:old_node(_, holder)) { writer.readers.increment(holder) }
   }
 
+  if plan.with_tests {
+    for id in plan.order { writer.add_test(id) }
+  }
+
   for id in plan.order {
     if plan.slots[id].fate is :fetched(:old_node(old_id, holder)) {
       writer.copy_old(old_id, holder, id)
@@ -66,6 +72,18 @@ fn Writer.emit(edit self, payer: SlotId, take operation: Operation) {
   @script.costs[payer] += cost
   @script.room -= cost
   if @script.room >= 0 { @script.operations.push(operation) }
+}
+
+// Tests an old value that the patch destroys or moves. A member that only changes position needs no
+// test, since it keeps its path.
+fn Writer.add_test(edit self, id: SlotId) {
+  slot = @plan.slots[id]
+  if slot.parent is some(parent) and @script.tested.has(parent) {
+    _ = @script.tested.add(id)
+  } else if slot.loses_old_value() or (slot.is_displaced() and @layout.is_item(id)) {
+    @emit(id, :test(@layout.path(id), @outline.nodes[slot.old_id()].value))
+    _ = @script.tested.add(id)
+  }
 }
 
 fn Writer.visit(edit self, id: SlotId) {
@@ -102,7 +120,7 @@ fn Writer.copy_old(edit self, old_id: NodeId, holder: SlotId, id: SlotId) {
 
   spare = @layout.add_spare(@spare_name())
   @staged[id] = spare
-  @emit(id, :copy(source, @layout.path(spare), none))
+  @emit(id, :copy(source, @layout.path(spare), @new_position(spare)))
   @layout.fill(spare)
 }
 
@@ -224,11 +242,12 @@ fn Writer.written_cost(self, id: SlotId) -> Int {
   cost_of(@writing(id, :null)) - "null".size + node.size
 }
 
-// A new member goes last unless its position is given.
 fn Writer.stated_position(self, id: SlotId) -> Size? {
-  if @plan.slots[id].before is not none or @layout.is_last(id) {
-    none
-  } else {
-    @layout.position(id)
-  }
+  if @plan.slots[id].before is none { @new_position(id) } else { none }
+}
+
+// A new member goes last unless its position is given. A tested patch always gives it, because no
+// test can say that a member is absent, and a position refuses to overwrite one.
+fn Writer.new_position(self, id: SlotId) -> Size? {
+  if @layout.is_last(id) and not @plan.with_tests { none } else { @layout.position(id) }
 }

@@ -18,10 +18,11 @@ pub type Sources {
   // For each old node, its slot if it has one.
   old_slots: List<SlotId?>,
   written: Map<Shape, SlotId> = Map(),
+  with_tests: Bool,
 }
 
-pub fn Sources.new(outline: Outline, slots: [Slot]) -> Sources {
-  var sources = Sources { old_slots: List.filled(outline.new_root, none) }
+pub fn Sources.new(outline: Outline, slots: [Slot], with_tests: Bool) -> Sources {
+  var sources = Sources { old_slots: List.filled(outline.new_root, none), with_tests }
   for id, slot in reverse slots {
     old_id = slot.before else continue
     sources.old_slots[old_id] = id
@@ -56,9 +57,15 @@ pub fn Sources.claim_one(edit self, outline: Outline, slots: [Slot], id: SlotId)
     }
   }
 
-  // If the whole document is overwritten, nothing old is left for its parts to be copied from.
   if outline.old_twin(node) is some(twin) and outline.nodes[twin].pointer_size < saving {
-    if id == 0 or slots[0].fate is :edited { return :old_node(twin, @holder(outline, twin)) }
+    holder = @holder(outline, twin)
+
+    // If the whole document is overwritten, nothing old is left for its parts to be copied from.
+    is_available = id == 0 or slots[0].fate is :edited
+
+    // A source that isn't tested anyway would need a test, which is as long as the value.
+    is_trusted = not @with_tests or slots[holder].loses_old_value()
+    if is_available and is_trusted { return :old_node(twin, holder) }
   }
 
   earlier = try @written.get(node.shape)
