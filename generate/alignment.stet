@@ -42,6 +42,7 @@ fn pair_members(before: [Node], after: [Node]) -> Origins {
 
 fn pair_items(outline: Outline, before: [Node], after: [Node]) -> Origins {
   var origins = pair_equal_items(before, after)
+  pair_moved_items(before, after, edit origins)
   pair_similar_items(outline, before, after, edit origins)
   pair_neighbors(edit origins, before.size)
   origins
@@ -61,6 +62,24 @@ fn pair_equal_items(before: [Node], after: [Node]) -> Origins {
     in_place
   } else {
     origins
+  }
+}
+
+// Pairs the remaining items that are equal but out of order, if they're long enough to pay for a
+// move.
+fn pair_moved_items(before: [Node], after: [Node], edit origins: [Size?]) {
+  is_paired = paired_items(origins, before.size)
+  var unpaired = Map<Shape, List<Size>>()
+  for at, item in reverse before {
+    if not is_paired[at] and item.size >= operation_size {
+      unpaired.get_or_insert(item.shape, []).push(at)
+    }
+  }
+
+  for at, item in after {
+    if origins[at] is none and edit unpaired.get(item.shape) is some(equals) {
+      origins[at] = equals.pop()
+    }
   }
 }
 

@@ -32,6 +32,13 @@ test "an edited item is displaced only if it shares enough to pay for the move" 
   expect aligned("[[7,0],1,2]", "[1,2,[7,5]]") == [:removed(0), :kept(1, 0), :kept(2, 1), :added(2)]
 }
 
+test "long equal items are paired wherever they are" {
+  a = "\"{"a".repeat(60)}\""
+  b = "\"{"b".repeat(60)}\""
+  expect aligned("[{a},1,2,{b}]", "[{b},1,2,{a}]")
+    == [:displaced(3, 0), :vacated(0), :kept(1, 1), :kept(2, 2), :displaced(0, 3), :vacated(3)]
+}
+
 fn as_list(items: [(u8, u8)]) -> Text {
   "[{items.map(((id, v)) => "[\"{"{id % 8}".repeat(60)}\",{v % 2}]").join(",")}]"
 }
