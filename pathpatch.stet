@@ -2,7 +2,7 @@
 
 pub module
 
-import ./core/applying
+import ./core/applying { after_all, restores, stops_at }
 import ./core/change
 import ./core/patch
 import ./core/paths
@@ -30,6 +30,16 @@ pub data Applied { document: Value, undo: Patch }
 
 // Applies a patch. If you go on using `document`, it's copied first.
 pub fn apply(take document: Value, changes: Patch) -> Applied fails Failure {
+  claim if succeeds {
+    identical(after_all(old document, changes.operations), some(result.document))
+  }
+
+  claim if succeeds {
+    restores(result.undo.operations, result.document, old document)
+  }
+
+  claim if fails failure { stops_at(old document, changes.operations, failure.index) }
+
   undo = apply_in_place(edit document, changes)
   Applied { document, undo }
 }
@@ -37,6 +47,14 @@ pub fn apply(take document: Value, changes: Patch) -> Applied fails Failure {
 // Applies a patch without copying the document, and returns the patch that undoes it. If it fails,
 // the document is left as it was.
 pub fn apply_in_place(edit document: Value, changes: Patch) -> Patch fails Failure {
+  claim if succeeds {
+    identical(after_all(old document, changes.operations), some(document))
+  }
+
+  claim if succeeds { restores(result.operations, document, old document) }
+  claim if fails { identical(document, old document) }
+  claim if fails failure { stops_at(old document, changes.operations, failure.index) }
+
   applying.apply_in_place(edit document, changes)
 }
 

@@ -1,9 +1,14 @@
 // Applies patches, and records how to undo them.
 
-import ./change { Action, Reason, Reversal, change }
+part meaning/patches
+
+import ./change {
+  Action, Outcome, Reason, Reversal, change, changed, leads_back, removal_is_added_back,
+  reversal_reverses,
+}
 import ./patch { Operation, Patch }
 import ./paths { Path, is_inside }
-import ./value { Value }
+import ./value { Value, value_at }
 
 // The operation that stopped a patch: its index from 0, its "op" and its "path".
 pub data Failure { index: Size, kind: Text, path: Path, reason: Reason }
@@ -16,53 +21,91 @@ Failure is Shown {
 
 // Applies a patch and returns the one that undoes it, or fails and leaves the document as it was.
 pub fn apply_in_place(edit document: Value, patch: Patch) -> Patch fails Failure {
+  claim if succeeds {
+    identical(after_all(old document, patch.operations), some(document))
+  }
+
+  claim if succeeds { restores(result.operations, document, old document) }
+  claim if fails { identical(document, old document) }
+  claim if fails failure { stops_at(old document, patch.operations, failure.index) }
+  claim if has_no_tests(patch.operations)
+      and after_all(old document, patch.operations) is not none {
+    succeeds
+  }
+
   var undo = List<Operation>(), near = List<Size>()
   for index, operation in patch.operations {
-    apply_operation(edit document, operation, edit undo, edit near) catch reason {
-      roll_back(edit document, undo)
+    invariant identical(
+      after_all(document, patch.operations[index..]),
+      after_all(old document, patch.operations),
+    )
+    invariant identical(after_all(old document, patch.operations[..index]), some(document))
+    invariant restores(undo.reversed(), document, old document)
+
+    spec earlier = document
+    var steps = apply_operation(edit document, operation, edit near) catch reason {
+      roll_back(edit document, undo.reversed()) catch _ {
+        prove false  // So a rollback can't end in this panic.
+        panic("an undo operation always applies")
+      }
+
       fail Failure { index, kind: operation.kind(), path: operation.path(), reason }
     }
+
+    proof one_after_another(patch.operations[..index], [operation], old document, earlier)
+    proof one_after_another(steps, undo.reversed(), document, earlier)
+    proof reversed_join(undo, steps.reversed())
+    proof reversed_twice(steps)
+    steps.reverse()
+    undo.append(steps)
   }
 
   undo.reverse()
   Patch { operations: undo }
 }
 
-fn roll_back(edit document: Value, undo: [Operation]) {
-  var redo = List<Operation>(), near = List<Size>()
-  for operation in reverse undo {
-    apply_operation(edit document, operation, edit redo, edit near) catch _ {
-      panic("an undo operation always applies")
-    }
+fn roll_back(edit document: Value, undo: [Operation]) fails Reason {
+  claim if has_no_tests(undo) and after_all(old document, undo) is some(original) {
+    succeeds and identical(document, original)
+  }
+
+  var near = List<Size>()
+  for index, operation in undo {
+    invariant identical(after_all(document, undo[index..]), after_all(old document, undo))
+
+    _ = apply_operation(edit document, operation, edit near)
   }
 }
 
-// Pushes what undoes the operation onto `undo`, which is a stack, or fails and changes nothing.
+// Returns the operations that undo this one, or fails and changes nothing.
 fn apply_operation(
   edit document: Value,
   operation: Operation,
-  edit undo: List<Operation>,
   edit near: List<Size>,
-) fails Reason {
+) -> List<Operation> fails Reason {
+  claim if succeeds { identical(after(old document, operation), some(document)) }
+  claim if succeeds { restores(result, document, old document) }
+  claim if fails { identical(document, old document) }
+  claim if fails {
+    operation is :test(_, _) or after(old document, operation) is none
+  }
+
   near.grow_to(operation.path().size, 0)
   if operation is :move(source, _, _) | :copy(source, _, _) { near.grow_to(source.size, 0) }
 
   match operation {
-    :add(path, added, position) => {
-      undo.push(perform(edit document, path, :add(position), added, edit near))
-    }
-    :remove(path) => undo.push(perform(edit document, path, :remove, :null, edit near))
-    :replace(path, new) => undo.push(perform(edit document, path, :replace, new, edit near))
-    :move(source, path, position) => {
-      move(edit document, source, path, position, edit undo, edit near)
-    }
+    :add(path, added, position) => [perform(edit document, path, :add(position), added, edit near)]
+    :remove(path) => [perform(edit document, path, :remove, :null, edit near)]
+    :replace(path, new) => [perform(edit document, path, :replace, new, edit near)]
+    :move(source, path, position) => move(edit document, source, path, position, edit near)
     :copy(source, path, position) => {
       copied: Value = document.get_near(source, edit near) else fail :source_not_found
-      undo.push(perform(edit document, path, :add(position), copied, edit near))
+      [perform(edit document, path, :add(position), copied, edit near)]
     }
     :test(path, expected) => {
       actual = document.get_near(path, edit near) else fail :not_found
       if not actual.matches(expected) { fail :test_failed }
+      []
     }
   }
 }
@@ -75,9 +118,25 @@ fn perform(
   take given: Value,
   edit near: [Size],
 ) -> Operation fails Reason {
+  claim identical(
+    changed(old document, path, action, old given)?.node,
+    if succeeds { some(document) } else { none },
+  )
+  claim if succeeds { restores([result], document, old document) }
+  claim if fails { identical(document, old document) }
+
   var held = given
   reversal = change(edit document, path, action, edit held, edit near)
-  as_operation(reversal.action, changed_path(path, reversal), held)
+  back = changed_path(path, reversal)
+  proof reversal_reverses(
+    old document,
+    path,
+    action,
+    old given,
+    Outcome { node: document, held, reversal },
+    back,
+  )
+  as_operation(reversal.action, back, held)
 }
 
 fn move(
@@ -85,19 +144,30 @@ fn move(
   source: [Text],
   path: [Text],
   position: Size?,
-  edit undo: List<Operation>,
   edit near: [Size],
-) fails Reason {
+) -> List<Operation> fails Reason {
+  claim identical(
+    after_move(old document, source, path, position),
+    if succeeds { some(document) } else { none },
+  )
+  claim if succeeds { restores(result, document, old document) }
+  claim if fails { identical(document, old document) }
+
   if is_inside(path, source) { fail :moves_into_itself }
-  if source.is_empty() { return }  // The whole document is moved to where it is.
+  if source.is_empty() { return [] }  // The whole document is moved to where it is.
 
   var held = Value.null
   taken = change(edit document, source, :remove, edit held, edit near) catch _ {
     fail :source_not_found
   }
 
+  spec lifted = Outcome { node: document, held, reversal: taken }
+  proof removal_is_added_back(old document, source, :null)
+  proof reversal_reverses(old document, source, :remove, :null, lifted, source)
+
   placed = change(edit document, path, :add(position), edit held, edit near) catch reason {
     _ = change(edit document, source, taken.action, edit held, edit near) catch _ {
+      prove false  // So a failed move can't end in this panic.
       panic("a value can always be put back")
     }
 
@@ -105,24 +175,33 @@ fn move(
   }
 
   destination = changed_path(path, placed)
+  proof reversal_reverses(
+    lifted.node,
+    path,
+    :add(position),
+    lifted.held,
+    Outcome { node: document, held, reversal: placed },
+    destination,
+  )
   if placed.action is :remove
       and taken.action is :add(was_at)
       and not is_inside(source, destination) {
-    undo.push(:move(destination, source, was_at))
-    return
+    return [:move(destination, source, was_at)]
   }
 
   // Moving the value back would leave out what it overwrote, or would look like a move into itself.
   moved = document.get_near(destination, edit near) else panic("the value was just put there")
-  undo.push(as_operation(taken.action, source, moved))
-  undo.push(as_operation(placed.action, destination, held))
+  put_back = as_operation(taken.action, source, moved)
+  [as_operation(placed.action, destination, held), put_back]
 }
 
 // Returns the path with its final "-" turned into an index, if it appended to a list.
 fn changed_path(path: [Text], reversal: Reversal) -> Path {
-  var changed = copy path
-  if reversal.appended_at is some(index) { changed[path.size - 1] = "{index}" }
-  changed
+  claim leads_back(result, path, reversal)
+
+  var back = copy path
+  if reversal.appended_at is some(index) { back[path.size - 1] = paths.step_of(index) }
+  back
 }
 
 fn as_operation(action: Action, take path: Path, take held: Value) -> Operation {

@@ -1,6 +1,8 @@
 // The one edit that every operation is made of. It trades a value between the document and a held
 // one, so that nothing is copied or dropped, and another edit of the same kind reverses it.
 
+part meaning/changes
+
 import ./paths
 import ./value { Value }
 
@@ -42,6 +44,12 @@ pub fn change(
   edit held: Value,
   edit near: [Size],
 ) -> Reversal fails Reason {
+  claim if fails { identical(node, old node) and identical(held, old held) }
+  claim match changed(old node, path, action, old held) {
+    some(outcome) => succeeds and identical(outcome, Outcome { node, held, reversal: result })
+    none => fails
+  }
+
   [step, ..] = path else {
     if action is :remove { fail :removes_document }
     swap(edit node, edit held)
@@ -65,6 +73,14 @@ pub fn change(
 
 fn insert(edit parent: Value, step: Str, position: Size?, edit held: Value) -> Reversal
     fails Reason {
+  proved require if parent is :object(members) { not members.names.has(step) }
+  claim if fails { identical(parent, old parent) and identical(held, old held) }
+  claim match inserted(old parent, step, position, old held) {
+    some(outcome) =>
+      succeeds and identical(outcome, Outcome { node: parent, held, reversal: result })
+    none => fails
+  }
+
   match edit parent {
     :null | :bool(_) | :number(_) | :text(_) => fail :not_found
     :list(items) => {

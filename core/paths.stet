@@ -6,8 +6,17 @@ pub type Path = List<Text>
 
 // Returns the index that a step names in a list. It has no sign and no leading zero.
 pub fn index_of(step: Str) -> Size? {
+  claim if result is some(index) { step.bytes == decimal(index) } by { one_decimal(step.bytes) }
+
   if step.size > 1 and step[0] == '0' { return none }
   Size.of(try step.bytes.parse_digits(10))
+}
+
+pub fn step_of(index: Size) -> Text {
+  claim index_of(result) == index
+
+  proof decimal_back(index)
+  "{index}"
 }
 
 // Returns true if `path` leads to a part of the value at `outer`, and not to all of it.

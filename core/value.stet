@@ -3,6 +3,8 @@
 // This isn't json.Tree, because a Tree can only put a member back in the middle of an object by
 // building the object again, and undoing a removal does just that.
 
+part meaning/edits
+
 import json
 import ./paths
 
@@ -24,8 +26,17 @@ pub type Value =
 // An object's members in order, as in `for at, name in members.names { members.values[at] }`.
 pub type Members { pub readonly names: List<Text>, pub readonly values: List<Value> }
   where names.size == values.size
+  claim are_distinct(@names)
+
+pub spec fn are_distinct(names: [Text]) -> Bool {
+  every later in 0..names.size {
+    every earlier in 0..later { names[earlier] != names[later] }
+  }
+}
 
 internal fn Members.insert(edit self, at: Size, name: Str, take member: Value) {
+  proved require at <= @names.size and not @names.has(name)
+
   @names.insert(at, name)
   @values.insert(at, member)
 }
@@ -38,8 +49,14 @@ internal fn Members.remove(edit self, at: Size) -> Value {
 // Returns the position of a member. It searches outward from `near`, because a patch tends to visit
 // members in order, and its undo patch in reverse order, so a wide object is seldom scanned.
 internal fn Members.find(self, name: Str, near: Size) -> Size? {
+  claim result == @names.find_where(each => each == name)
+
   start = min(near, @names.size)
   for distance in 0..max(start, @names.size - start) {
+    invariant every at in 0..@names.size {
+      if start - distance <= at < start + distance { @names[at] != name }
+    }
+
     after = start + distance
     before = start - distance - 1
     if after < @names.size and @names[after] == name { return after }
@@ -51,6 +68,8 @@ internal fn Members.find(self, name: Str, near: Size) -> Size? {
 
 // Returns the position of the item or member that one step of a path names.
 internal fn Value.find(self, step: Str, near: Size) -> Size? {
+  claim result == @position_of(step)
+
   match self {
     :null | :bool(_) | :number(_) | :text(_) => none
     :object(members) => members.find(step, near)
@@ -89,6 +108,7 @@ pub fn Value.get(self, path: [Text]) -> read Value? {
 // `near` has a position to search from for each step, and is left with those that were found.
 internal fn Value.get_near(self, path: [Text], edit near: [Size]) -> read Value? {
   from self
+  claim identical(result, value_at(self, path))
 
   [step, ..] = path else return self
   at = try @find(step, near[0])
@@ -150,14 +170,25 @@ pub fn Value.of_tree(tree: json.Tree) -> Value {
     :number(number) => :number(number)
     :text(text) => :text(text)
     :list(items) => :list(items.map(item => Value.of_tree(item)))
-    :object(fields) =>
-      Value.of_members(fields.names, fields.values.map(item => Value.of_tree(item)))
+    :object(fields) => :object(Members {
+      names: fields.names,
+      values: fields.values.map(item => Value.of_tree(item)),
+    })
   }
 }
 
-// Returns an object. The names have to be distinct, and there has to be a value for each.
-pub fn Value.of_members(take names: List<Text>, take values: List<Value>) -> Value {
+// Returns an object with these members, or none if a name is repeated.
+pub fn Value.of_members(take names: List<Text>, take values: List<Value>) -> Value? {
   require names.size == values.size
+
+  var seen = Set<Str>()
+  for at, name in names {
+    invariant are_distinct(names[..at])
+    invariant every earlier in 0..at { seen.has(names[earlier]) }
+
+    if seen.has(name) { return none }
+    _ = seen.add(name)
+  }
 
   :object(Members { names, values })
 }

@@ -193,10 +193,16 @@ fn Writer.included_value(self, id: SlotId) -> Value {
   for child in slot.first_child..slot.first_child + slot.child_count {
     if @plan.slots[child].fate is not :included { continue }
     if whole is :object(_) { names.push(@outline.nodes[@plan.slots[child].new_id()].name) }
+
+    // allow(may-not-terminate): each call goes one level further into the new document.
     values.push(@included_value(child))
   }
 
-  if whole is :list(_) { :list(values) } else { Value.of_members(names, values) }
+  if whole is :list(_) {
+    :list(values)
+  } else {
+    Value.of_members(names, values) else panic("an object's names are distinct")
+  }
 }
 
 fn Writer.move_from(edit self, source: SlotId, id: SlotId) {
