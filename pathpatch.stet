@@ -22,7 +22,14 @@ pub type Reason = change.Reason
 // With `with_tests`, it begins by testing each value that it will remove, overwrite, move or copy,
 // and it won't add a member over one that exists.
 pub fn diff(before: Value, after: Value, with_tests: Bool = false) -> Patch {
-  generating.generate(before, after, with_tests)
+  claim identical(after_all(before, result.operations), some(after))
+
+  generated = generating.generate(before, after, with_tests)
+
+  // The generator isn't proved, and a wrong patch would silently damage each receiver's document.
+  applied = apply(before, generated) catch _ { panic("a generated patch failed to apply") }
+  if applied.document != after { panic("a generated patch made the wrong document") }
+  generated
 }
 
 // A patched document, and the patch that turns it back into the original.
