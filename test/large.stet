@@ -1,0 +1,92 @@
+// Runs large, wide and deep documents through the whole trip, and checks how long each patch is.
+
+import pathpatch { Patch, Value }
+import random
+
+fn list(count: Size, item: fn(Size) -> Text) -> Text {
+  "[{List.filled_by(count, at => item(at)).join(",")}]"
+}
+
+fn object(count: Size, member: fn(Size) -> Text) -> Text {
+  "\{{List.filled_by(count, at => member(at)).join(",")}\}"
+}
+
+fn record(id: Int, stock: Int) -> Text {
+  "\{\"id\":{id},\"name\":\"part number {id}\",\"stock\":{stock},\"tags\":[\"metal\",\"bin {id % 97}\"]\}"
+}
+
+fn check(title: Str, old_text: Str, new_text: Str, max_patch_size: Int, with_tests: Bool = false) {
+  var document = Value.parse(old_text)
+  wanted = Value.parse(new_text)
+  started = Clock.monotonic()
+  sent = pathpatch.diff(document, wanted, with_tests).json()
+  generated = Clock.monotonic()
+  undo = pathpatch.apply_in_place(edit document, Patch.parse(sent))
+  applied = Clock.monotonic()
+  if document.json() != new_text { panic("the patch made the wrong document") }
+  _ = pathpatch.apply_in_place(edit document, undo)
+  if document.json() != old_text { panic("the undo patch made the wrong document") }
+
+  Console.print(
+    "{title}: {new_text.size} bytes, patch {sent.size}, diff {(generated - started).ms()} ms, apply {(applied - generated).ms()} ms"
+  )
+  if sent.size > max_patch_size { panic("the patch is too long") }
+}
+
+fn long_lists() {
+  records = list(200_000, id => record(id, 0))
+  edited = list(200_000, id => record(id, if id % 100 == 0 { 1 } else { 0 }))
+  check("records, 1% edited", records, edited, 2_000 * 52)
+  check("the same, with tests", records, edited, 2_000 * 102, with_tests: true)
+  shifted = list(200_000, id => record(id + 5, 1))
+  check("records, shifted and all edited", records, shifted, 200_000 * 52)
+
+  var ids = List.filled_by(20_000, id => id), rng = random.new(1)
+  rng.shuffle(edit ids)
+  shuffled = list(20_000, at => record(ids[at], 0))
+  check("records, shuffled", list(20_000, id => record(id, 0)), shuffled, 20_000 * 47)
+
+  drawn = List.filled_by(1_000_000, _ => rng.below(10))
+  digits = list(1_000_000, at => "{drawn[at]}")
+  changed = list(1_000_000, at => "{if at % 1_000 == 0 { 11 } else { drawn[at] }}")
+  check("digits, 0.1% changed", digits, changed, 1_000 * 47)
+  inserted = list(1_000_000, at => "{if at % 1_000 == 0 { "11," } else { "" }}{drawn[at]}")
+  check("digits, 0.1% inserted", digits, inserted, 1_000 * 43)
+
+  negated = list(1_000_000, at => "{-at}")
+  check("numbers, all changed", list(1_000_000, at => "{at}"), negated, negated.size + 37)
+}
+
+fn wide_objects() {
+  wide = object(200_000, id => "\"{id}\":{record(id, 0)}")
+  edited = object(200_000, id => "\"{id}\":{record(id, 1)}")
+  check("a wide object, all edited", wide, edited, 200_000 * 52)
+  renamed = object(200_000, id => "\"{if id % 100 == 0 { -id - 1 } else { id }}\":{record(id, 0)}")
+  check("a wide object, 1% renamed", wide, renamed, 2_000 * 67)
+
+  // Replacing one link spoils the move that was keeping the next one's edits short.
+  givers = object(20_000, id => link(id, "out", id))
+  takers = object(20_000, id => link(id, "in", id + 1))
+  check("a chain of moves", givers, takers, 20_000 * 75)
+}
+
+fn link(id: Int, name: Str, cargo: Int) -> Text {
+  "\"{id}\":\{\"{name}\":\"{cargo.zero_pad(15)}\",\"n\":1\},\"r{id}\":{record(id, 0)}"
+}
+
+fn nested(opening: Str, bottom: Str, closing: Str) -> Text {
+  opening.repeat(9_997) + bottom + closing.repeat(9_997)
+}
+
+fn deepest_documents() {
+  deep = nested("[0,", "[1]", "]")
+  check("deep, the bottom changed", deep, nested("[0,", "[2]", "]"), 21_000)
+  check("deep, each level changed", deep, nested("[1,", "[2]", "]"), 41_000)
+  check("deep lists to deep objects", deep, nested(`{"a":`, "[1]", `}`), 101_000, with_tests: true)
+}
+
+fn main() {
+  long_lists()
+  wide_objects()
+  deepest_documents()
+}
