@@ -142,3 +142,12 @@ test "the tests count toward the choice between editing and replacing" {
   expect tested_changes(`{"a":#a,"b":[1,2,3]}`, `{"a":#a,"b":[4,2,6]}`)
     == "test /b [1,2,3]; replace /b [4,2,6]"
 }
+
+test "moves into a new subtree are never longer than the parts that they save" {
+  members = List.filled_by(9, at => "\"m{at}\":\"{at.zero_pad(42)}\"").join(",")
+  inner = "\{{members},\"n\":1\}"
+  expect changes(
+    "\{\"z\":[#b,#c,#d,#z],\"a\":0,{members}\}",
+    "\{\"z\":[#b,#c,#d,#z],\"a\":{inner}\}",
+  ).starts_with("replace /a {inner};")
+}

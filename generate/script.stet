@@ -124,13 +124,15 @@ fn Writer.copy_old(edit self, old_id: NodeId, holder: SlotId, id: SlotId) {
   @layout.fill(spare)
 }
 
+// Returns true if the slot is a part of a written value.
+fn Writer.is_part(self, id: SlotId) -> Bool {
+  @plan.slots[id].parent is some(parent) and @plan.slots[parent].fate is not :edited
+}
+
 // Returns the written slot that this one is a part of, or else the slot itself.
 fn Writer.outermost_written(self, id: SlotId) -> SlotId {
   var at = id
-  while @plan.slots[at].parent is some(parent) and @plan.slots[parent].fate is not :edited {
-    at = parent
-  }
-
+  while @is_part(at) and @plan.slots[at].parent is some(parent) { at = parent }
   at
 }
 
@@ -208,8 +210,10 @@ fn Writer.included_value(self, id: SlotId) -> Value {
 fn Writer.move_from(edit self, source: SlotId, id: SlotId) {
   source_path = @layout.path(source)
 
-  // Without the move, a removed source would need an operation of its own.
-  removal_cost = if @staged.has(id) { 0 } else { cost_of(:remove(source_path)) }
+  // Without the move, a removed source would need an operation of its own. A part of a written
+  // value gets no credit for that, or the moves into the value could add up to more than all of it.
+  saves_removal = not @staged.has(id) and not @is_part(id)
+  removal_cost = if saves_removal { cost_of(:remove(source_path)) } else { 0 }
   @script.written_costs[id] = @written_cost(id) + removal_cost
 
   // A move's destination is found after its source has been taken out.
@@ -241,10 +245,8 @@ fn Writer.fetch(edit self, id: SlotId, take operation: Operation) {
 
 // Returns the bytes that it would take to send the slot's new value, where it's now fetched.
 fn Writer.written_cost(self, id: SlotId) -> Int {
-  slot = @plan.slots[id]
-  node = @outline.nodes[slot.new_id()]
-  is_part = slot.parent is some(parent) and @plan.slots[parent].fate is :written | :included
-  if is_part { return node.name.size + node.size }
+  node = @outline.nodes[@plan.slots[id].new_id()]
+  if @is_part(id) { return node.name.size + node.size }
   cost_of(@writing(id, :null)) - "null".size + node.size
 }
 
