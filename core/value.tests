@@ -55,3 +55,8 @@ test texts_match {
   `10`, `"10"`                               => false
   `[]`, `{}`                                 => false
 }
+
+test "an object is built from names and values, unless a name repeats" {
+  expect Value.of_members(["b", "a"], [:null, :bool(true)]) == Value.parse(`{"b":null,"a":true}`)
+  expect Value.of_members(["a", "b", "a"], [:null, :null, :null]) is none
+}

@@ -73,3 +73,27 @@ test "a tested patch never destroys or spreads a value that its sender didn't ex
     }
   }
 }
+
+fn without_position(operation: Operation) -> Operation {
+  match operation {
+    :add(path, added, _) => :add(path, added, none)
+    :move(source, path, _) => :move(source, path, none)
+    :copy(source, path, _) => :copy(source, path, none)
+    :remove(_) | :replace(_, _) | :test(_, _) => operation
+  }
+}
+
+test "a receiver that ignores positions gets all but the order of members" (
+  seed: u64,
+  with_tests: Bool,
+) {
+  var rng = random.new(seed)
+  for _ in 0..pairs_per_seed {
+    (before, after) = samples.random_pair(edit rng)
+    operations = pathpatch.diff(before, after, with_tests).operations.map(without_position)
+    var got = pathpatch.apply(before, Patch { operations }).document.tree(), wanted = after.tree()
+    got.sort()
+    wanted.sort()
+    expect got == wanted
+  }
+}
