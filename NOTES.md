@@ -12,3 +12,15 @@
 5. I never send edits to a subtree when replacing it whole would be smaller.
 6. A patch with tests never destroys a value that its sender didn't expect to be there.
 7. A patch means the same after it's been written as JSON and read back.
+
+## Other rules that a user would notice
+- If the edits and the replacement are the same size, the edits are kept. With tests, each side's tests count toward its size.
+- A test operation compares as the RFC says, with members in any order and numbers by value. `==` on values is exact.
+- Tests cover only what a patch touches, so it may still apply to a document that differs elsewhere. An insertion into a list has no test.
+- A patch with tests doesn't copy from a value that it leaves in place, since testing that value is as long as sending it.
+- A `position` past the end of its object fails. In a list, or for the whole document, it's ignored.
+- Moving a member to its own path with no `position` makes it the last member.
+- The whole document can't be removed. It's never the source of a generated copy, and if it changes type, none of its parts is reused unless the new document is that part.
+- When values trade places, or one is wrapped where it stands, a generated patch briefly keeps a copy at the end of the document's top level, under a free name such as "_0".
+- A document may be nested 9,998 deep, so that a patch that carries it is within the JSON reader's 10,000.
+- JSON with a repeated name or half a surrogate pair is refused, since it can't be kept exactly.
