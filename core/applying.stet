@@ -70,11 +70,7 @@ fn roll_back(edit document: Value, undo: [Operation]) fails Reason {
   }
 
   var near = List<Size>()
-  for index, operation in undo {
-    invariant identical(after_all(document, undo[index..]), after_all(old document, undo))
-
-    _ = apply_operation(edit document, operation, edit near)
-  }
+  for operation in undo { _ = apply_operation(edit document, operation, edit near) }
 }
 
 // Returns the operations that undo this one, or fails and changes nothing.

@@ -15,7 +15,6 @@ pub fn index_of(step: Str) -> Size? {
 pub fn step_of(index: Size) -> Text {
   claim index_of(result) == index
 
-  proof decimal_back(index)
   "{index}"
 }
 

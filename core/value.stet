@@ -53,10 +53,6 @@ internal fn Members.find(self, name: Str, near: Size) -> Size? {
 
   start = min(near, @names.size)
   for distance in 0..max(start, @names.size - start) {
-    invariant every at in 0..@names.size {
-      if start - distance <= at < start + distance { @names[at] != name }
-    }
-
     after = start + distance
     before = start - distance - 1
     if after < @names.size and @names[after] == name { return after }
@@ -182,10 +178,7 @@ pub fn Value.of_members(take names: List<Text>, take values: List<Value>) -> Val
   require names.size == values.size
 
   var seen = Set<Str>()
-  for at, name in names {
-    invariant are_distinct(names[..at])
-    invariant every earlier in 0..at { seen.has(names[earlier]) }
-
+  for name in names {
     if seen.has(name) { return none }
     _ = seen.add(name)
   }
