@@ -37,6 +37,7 @@ pub data Applied { document: Value, undo: Patch }
 
 // Applies a patch. If you go on using `document`, it's copied first.
 pub fn apply(take document: Value, changes: Patch) -> Applied fails Failure {
+  claim fails == (after_all(old document, changes.operations) is none)
   claim if succeeds {
     identical(after_all(old document, changes.operations), some(result.document))
   }
@@ -54,6 +55,7 @@ pub fn apply(take document: Value, changes: Patch) -> Applied fails Failure {
 // Applies a patch without copying the document, and returns the patch that undoes it. If it fails,
 // the document is left as it was.
 pub fn apply_in_place(edit document: Value, changes: Patch) -> Patch fails Failure {
+  claim fails == (after_all(old document, changes.operations) is none)
   claim if succeeds {
     identical(after_all(old document, changes.operations), some(document))
   }

@@ -8,7 +8,7 @@ import ./change {
 }
 import ./patch { Operation, Patch }
 import ./paths { Path, is_inside }
-import ./value { Value, value_at }
+import ./value { Value, are_alike, value_at }
 
 // The operation that stopped a patch: its index from 0, its "op" and its "path".
 pub data Failure { index: Size, kind: Text, path: Path, reason: Reason }
@@ -28,10 +28,7 @@ pub fn apply_in_place(edit document: Value, patch: Patch) -> Patch fails Failure
   claim if succeeds { restores(result.operations, document, old document) }
   claim if fails { identical(document, old document) }
   claim if fails failure { stops_at(old document, patch.operations, failure.index) }
-  claim if has_no_tests(patch.operations)
-      and after_all(old document, patch.operations) is not none {
-    succeeds
-  }
+  claim fails == (after_all(old document, patch.operations) is none)
 
   var undo = List<Operation>(), near = List<Size>()
   for index, operation in patch.operations {
@@ -65,7 +62,7 @@ pub fn apply_in_place(edit document: Value, patch: Patch) -> Patch fails Failure
 }
 
 fn roll_back(edit document: Value, undo: [Operation]) fails Reason {
-  claim if has_no_tests(undo) and after_all(old document, undo) is some(original) {
+  claim if after_all(old document, undo) is some(original) {
     succeeds and identical(document, original)
   }
 
@@ -82,9 +79,7 @@ fn apply_operation(
   claim if succeeds { identical(after(old document, operation), some(document)) }
   claim if succeeds { restores(result, document, old document) }
   claim if fails { identical(document, old document) }
-  claim if fails {
-    operation is :test(_, _) or after(old document, operation) is none
-  }
+  claim if fails { after(old document, operation) is none }
 
   near.grow_to(operation.path().size, 0)
   if operation is :move(source, _, _) | :copy(source, _, _) { near.grow_to(source.size, 0) }

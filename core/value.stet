@@ -3,7 +3,7 @@
 // This isn't json.Tree, because a Tree can only put a member back in the middle of an object by
 // building the object again, and undoing a removal does just that.
 
-part meaning/edits
+part meaning/edits, meaning/matching
 
 import json
 import ./paths
@@ -114,6 +114,8 @@ internal fn Value.get_near(self, path: [Text], edit near: [Size]) -> read Value?
 
 // Compares as a test operation does: members in any order, and numbers by value.
 pub fn Value.matches(self, other: Value) -> Bool {
+  claim result == are_alike(self, other)
+
   match (self, other) {
     (:number(a), :number(b)) => a == b or a.compare(b) == some(0)
     (:list(a), :list(b)) => all_match(a, b)
@@ -123,6 +125,8 @@ pub fn Value.matches(self, other: Value) -> Bool {
 }
 
 fn all_match(a: [Value], b: [Value]) -> Bool {
+  claim result == (a.size == b.size and every at in 0..a.size { are_alike(a[at], b[at]) })
+
   if a.size != b.size { return false }
   for at, item in a {
     if not item.matches(b[at]) { return false }
@@ -132,12 +136,23 @@ fn all_match(a: [Value], b: [Value]) -> Bool {
 }
 
 fn Members.matches(self, other: Members) -> Bool {
+  claim result == are_alike(:object(self), :object(other))
+
   if @names.size != other.names.size { return false }
   if @names == other.names { return all_match(@values, other.values) }
 
   var positions = Map<Str, Size>()
-  for at, name in other.names { positions[name] = at }
+  for at, name in other.names {
+    invariant every known: Text {
+      positions.get(known) == other.names[..at].find_where(each => each == known)
+    }
+
+    positions[name] = at
+  }
+
   for at, name in @names {
+    invariant every done in 0..at { has_alike(other, @names[done], @values[done]) }
+
     other_at = positions.get(name) else return false
     if not @values[at].matches(other.values[other_at]) { return false }
   }

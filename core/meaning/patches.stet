@@ -2,8 +2,7 @@
 
 part of applying
 
-// The document after an operation, or none if the operation can't apply. This leaves out whether a
-// test's value matches.
+// The document after an operation, or none if the operation can't apply.
 pub spec fn after(document: Value, operation: Operation) -> Value? {
   match operation {
     :add(path, added, position) => changed(document, path, :add(position), added)?.node
@@ -12,7 +11,11 @@ pub spec fn after(document: Value, operation: Operation) -> Value? {
     :move(source, path, position) => after_move(document, source, path, position)
     :copy(source, path, position) =>
       changed(document, path, :add(position), try value_at(document, source))?.node
-    :test(path, _) => if value_at(document, path) is none { none } else { document }
+    :test(path, expected) => if are_alike(try value_at(document, path), expected) {
+      document
+    } else {
+      none
+    }
   }
 }
 
@@ -39,11 +42,11 @@ pub spec fn restores(operations: [Operation], document: Value, original: Value) 
   has_no_tests(operations) and identical(after_all(document, operations), some(original))
 }
 
-// True if the operations before this one apply, and this one is a test or can't be applied.
+// True if the operations before this one apply, and this one can't.
 pub spec fn stops_at(document: Value, operations: [Operation], index: Size) -> Bool {
   index < operations.size
     and after_all(document, operations[..index]) is some(reached)
-    and (operations[index] is :test(_, _) or after(reached, operations[index]) is none)
+    and after(reached, operations[index]) is none
 }
 
 proof fn one_after_another(first: [Operation], second: [Operation], start: Value, middle: Value) {
