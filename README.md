@@ -43,13 +43,13 @@ These hold for every document and patch, in any call that doesn't panic, as one 
 - A patch that fails leaves the document exactly as it was.
 - A patch that succeeds has had all of its operations applied in order, as core/meaning/ defines them, and each of its tests has found a matching value. That this is what the RFC means is only tested.
 - The undo patch always applies to the patched document, and gives back exactly the original (proved.stet).
-- A patch fails only if one of its operations can't be applied, or is a test that doesn't match. The failure has the index of the first such operation.
+- A patch fails only if one of its operations can't be applied, or is a test that doesn't match. The failure has the index, kind and path of the first such operation.
 
 ## What's checked on every call
 `diff` applies its own patch before returning it, and panics unless its tests pass and it makes exactly the new document.
 
 ## What's only tested
-- A failure's kind, path and reason.
+- A failure's reason, against a plain model.
 - That a patch or a document reads back from its JSON unchanged.
 - That `diff` finds moves and copies, and that no edits are longer than replacing their subtree. A patch isn't always the shortest possible.
 - That a patch with tests never destroys a value that its sender didn't expect.

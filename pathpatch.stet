@@ -46,7 +46,7 @@ pub fn apply(take document: Value, changes: Patch) -> Applied fails Failure {
     restores(result.undo.operations, result.document, old document)
   }
 
-  claim if fails failure { stops_at(old document, changes.operations, failure.index) }
+  claim if fails failure { stops_at(old document, changes.operations, failure) }
 
   undo = apply_in_place(edit document, changes)
   Applied { document, undo }
@@ -62,7 +62,7 @@ pub fn apply_in_place(edit document: Value, changes: Patch) -> Patch fails Failu
 
   claim if succeeds { restores(result.operations, document, old document) }
   claim if fails { identical(document, old document) }
-  claim if fails failure { stops_at(old document, changes.operations, failure.index) }
+  claim if fails failure { stops_at(old document, changes.operations, failure) }
 
   applying.apply_in_place(edit document, changes)
 }

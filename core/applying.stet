@@ -27,7 +27,7 @@ pub fn apply_in_place(edit document: Value, patch: Patch) -> Patch fails Failure
 
   claim if succeeds { restores(result.operations, document, old document) }
   claim if fails { identical(document, old document) }
-  claim if fails failure { stops_at(old document, patch.operations, failure.index) }
+  claim if fails failure { stops_at(old document, patch.operations, failure) }
   claim fails == (after_all(old document, patch.operations) is none)
 
   var undo = List<Operation>(), near = List<Size>()

@@ -1,7 +1,7 @@
 // Compares applying with a slow model of RFC 6902 that works on std's trees.
 
 import json { Tree }
-import pathpatch { Failure, Operation, Patch, Value }
+import pathpatch { Failure, Operation, Patch, Reason, Value }
 import random
 import ./samples
 
@@ -67,6 +67,10 @@ fn canonical(take tree: Tree) -> Text {
   tree.json().replace("1.0", "1")
 }
 
+fn is_under(path: [Text], outer: [Text]) -> Bool {
+  pathpatch.pointer(path).starts_with(pathpatch.pointer(outer) + "/")
+}
+
 fn after(tree: Tree, operation: Operation) -> Tree? {
   match operation {
     :add(path, new, position) => added(tree, path, new.tree(), position)
@@ -74,7 +78,7 @@ fn after(tree: Tree, operation: Operation) -> Tree? {
     :replace(path, new) => replaced(tree, path, new.tree())
     :copy(source, path, position) => added(tree, path, try got(tree, source), position)
     :move(source, path, position) => {
-      if pathpatch.pointer(path).starts_with(pathpatch.pointer(source) + "/") { return none }
+      if is_under(path, source) { return none }
       if source.is_empty() { return tree }
       added(try removed(tree, source), path, try got(tree, source), position)
     }
@@ -82,6 +86,33 @@ fn after(tree: Tree, operation: Operation) -> Tree? {
       if canonical(try got(tree, path)) == canonical(expected.tree()) { tree } else { none }
     }
   }
+}
+
+// Says why the model couldn't apply an operation.
+fn reason(tree: Tree, operation: Operation) -> Reason {
+  match operation {
+    :add(path, _, position) => reason_not_added(tree, path, position)
+    :remove([]) => :removes_document
+    :remove(_) | :replace(_, _) => :not_found
+    :test(path, _) => if got(tree, path) is none { :not_found } else { :test_failed }
+    :copy(source, path, position) => if got(tree, source) is none {
+      :source_not_found
+    } else {
+      reason_not_added(tree, path, position)
+    }
+    :move(source, path, position) => {
+      if is_under(path, source) { return :moves_into_itself }
+      reason_not_added(removed(tree, source) else return :source_not_found, path, position)
+    }
+  }
+}
+
+fn reason_not_added(tree: Tree, path: [Text], position: Size?) -> Reason {
+  if position is none or got(tree, path[..path.size - 1]) is not some(:object(_)) {
+    return :not_found
+  }
+
+  if got(tree, path) is none { :position_past_end } else { :already_exists }
 }
 
 test "applying agrees with the model, and is undone or rolled back exactly" (seed: u64) {
@@ -104,6 +135,7 @@ test "applying agrees with the model, and is undone or rolled back exactly" (see
       _ = pathpatch.apply_in_place(edit document, patch) catch failure {
         failed_at = failure.index
         expect failure.path == operation.path()
+        expect failure.reason == reason(model, operation)
       }
 
       expect failed_at == patch.operations.size - 1

@@ -42,11 +42,24 @@ pub spec fn restores(operations: [Operation], document: Value, original: Value) 
   has_no_tests(operations) and identical(after_all(document, operations), some(original))
 }
 
-// True if the operations before this one apply, and this one can't.
-pub spec fn stops_at(document: Value, operations: [Operation], index: Size) -> Bool {
-  index < operations.size
-    and after_all(document, operations[..index]) is some(reached)
-    and after(reached, operations[index]) is none
+// True if the failure names an operation that can't be applied, after all those before it were.
+pub spec fn stops_at(document: Value, operations: [Operation], failure: Failure) -> Bool {
+  failure.index < operations.size
+    and after_all(document, operations[..failure.index]) is some(reached)
+    and after(reached, operations[failure.index]) is none
+    and describes(failure, operations[failure.index])
+}
+
+// This doesn't use `Operation.kind` or `Operation.path`, so that a slip in those is caught too.
+spec fn describes(failure: Failure, operation: Operation) -> Bool {
+  match operation {
+    :add(path, _, _) => failure.kind == "add" and failure.path == path
+    :remove(path) => failure.kind == "remove" and failure.path == path
+    :replace(path, _) => failure.kind == "replace" and failure.path == path
+    :move(_, path, _) => failure.kind == "move" and failure.path == path
+    :copy(_, path, _) => failure.kind == "copy" and failure.path == path
+    :test(path, _) => failure.kind == "test" and failure.path == path
+  }
 }
 
 proof fn one_after_another(first: [Operation], second: [Operation], start: Value, middle: Value) {
