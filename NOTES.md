@@ -16,7 +16,8 @@
 ## Other rules that a user would notice
 - If the edits and the replacement are the same size, the edits are kept. With tests, each side's tests count toward its size.
 - A test operation compares as the RFC says, with members in any order and numbers by value. `==` on values is exact.
-- Tests cover only what a patch touches, so it may still apply to a document that differs elsewhere. An insertion into a list has no test.
+- Tests cover only what a patch touches, so it may still apply to a document that differs elsewhere. An insertion into a list has no test, but has `"position":0`, so that it can't overwrite a member if the receiver has an object there.
+- A value is tested right before it's removed or overwritten. A patch with tests removes a member before it moves another value there.
 - A patch with tests doesn't copy from a value that it leaves in place, since testing that value is as long as sending it.
 - A `position` past the end of its object fails. In a list, or for the whole document, it's ignored.
 - Moving a member to its own path with no `position` makes it the last member.

@@ -20,7 +20,7 @@ Add it to your program with `stet add DIR local/pathpatch`, where DIR is this fo
 | Call | What it does |
 |-|-|
 | `diff(before, after)` | Returns a `Patch`. It moves or copies a subtree that reappears, and replaces a subtree whole when that's shorter than the edits inside it. |
-| `diff(before, after, with_tests: true)` | The same, but the patch first tests each value that it will remove, overwrite, move or copy, and won't add a member over one that exists. |
+| `diff(before, after, with_tests: true)` | The same, but the patch tests each value that it removes, overwrites, moves or copies, and won't add a member over one that exists. |
 | `apply(document, patch)` | Returns the new `document` and an `undo` patch. |
 | `apply_in_place(edit document, patch)` | Changes the document without copying it, and returns the undo patch. |
 | `Patch.parse(text)`, `patch.json()` | Read and write a patch. Its `operations` are a list that you can also inspect or build. |

@@ -19,8 +19,8 @@ pub type Reason = change.Reason
 
 // Returns a patch that turns `before` into exactly `after`.
 //
-// With `with_tests`, it begins by testing each value that it will remove, overwrite, move or copy,
-// and it won't add a member over one that exists.
+// With `with_tests`, it tests each value that it removes, overwrites, moves or copies, and it won't
+// add a member over one that exists.
 pub fn diff(before: Value, after: Value, with_tests: Bool = false) -> Patch {
   claim identical(after_all(before, result.operations), some(after))
 

@@ -22,7 +22,7 @@ const free_rounds = 6
 pub fn generate(before: Value, after: Value, with_tests: Bool) -> Patch {
   outline = Outline.new(before, after)
   room = replace_cost(outline, outline.new_root)
-    + if with_tests { test_cost(outline, 0) } else { 0 }
+    + if with_tests { test_cost(outline, 0, outline.new_root) } else { 0 }
   savings = savings_by_copying(outline)
   var lessons = Lessons {}, round = 0
   loop {
@@ -55,10 +55,10 @@ fn learn(
     slot = draft.slots[id]
     if slot.fate is :edited {
       var cost = replace_cost(outline, slot.new_id())
-      if not draft.with_tests {
+      if draft.with_tests {
+        cost += test_cost(outline, slot.old_id(), slot.new_id())
+      } else {
         cost -= savings[slot.new_id() - outline.new_root]
-      } else if not (slot.parent is some(parent) and written.tested.has(parent)) {
-        cost += test_cost(outline, slot.old_id())
       }
 
       if cost < costs[id] {
@@ -82,8 +82,9 @@ fn replace_cost(outline: Outline, id: NodeId) -> Int {
   empty_replace_cost + outline.nodes[id].pointer_size + outline.nodes[id].size
 }
 
-fn test_cost(outline: Outline, id: NodeId) -> Int {
-  empty_test_cost + outline.nodes[id].pointer_size + outline.nodes[id].size
+// An old value is tested at the path of the new one that replaces it.
+fn test_cost(outline: Outline, old_id: NodeId, new_id: NodeId) -> Int {
+  empty_test_cost + outline.nodes[new_id].pointer_size + outline.nodes[old_id].size
 }
 
 // For each new node, a cautious guess at how much shorter replacing it gets by copying it, or its

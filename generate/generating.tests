@@ -123,19 +123,27 @@ test "a wrapped or unwrapped value is copied, and not edited part by part" {
 
 fn tested_changes(before: Str, after: Str) -> Text { changes(before, after, with_tests: true) }
 
-test "tests come first, at the old paths, for what's destroyed or moved" {
+test "a test comes right before what destroys or moves its value" {
   expect tested_changes(`[1,#a,2,#b]`, `[#a,3,#b]`)
-    == "test /0 1; test /2 2; remove /0; replace /1 3"
+    == "test /0 1; remove /0; test /1 2; replace /1 3"
   expect tested_changes(`{"a":#a}`, `{"b":#a}`) == "test /a #a; move /a /b @0"
   expect tested_changes(`[[#a,0],#b,#c]`, `[#b,#c,[#a,1]]`)
-    == "test /0 [#a,0]; move /0 /2; replace /2/1 1"
+    == "test /0 [#a,0]; move /0 /2 @0; test /2/1 0; replace /2/1 1"
   expect tested_changes(`{"a":#a,"b":1,"c":2}`, `{"b":1,"c":2,"a":#a}`) == "move /a /a @2"
+}
+
+test "a tested patch never overwrites by a move or an insertion" {
+  expect tested_changes(`[#a]`, `[1,#a]`) == "add /0 1 @0"
+  expect tested_changes(`{"a":#a,"z":#z,"b":1}`, `{"z":#z,"b":#a}`)
+    == "test /b 1; remove /b; test /a #a; move /a /b @1"
+  expect tested_changes(`{"a":#a,"b":[1,#b]}`, `{"b":[#a,#b]}`)
+    == "test /a #a; move /a /b/0 @0; test /b/1 1; remove /b/1"
 }
 
 test "a tested patch copies only from what it tests, and says that a member is new" {
   expect tested_changes(`{"a":#a}`, `{"a":#a,"b":#a}`) == "add /b #a @1"
   expect tested_changes(`{"a":#a,"b":1}`, `{"a":2,"b":#a}`)
-    == "test /a #a; test /b 1; copy /a /b; replace /a 2"
+    == "test /b 1; copy /a /b; test /a #a; replace /a 2"
 }
 
 test "the tests count toward the choice between editing and replacing" {

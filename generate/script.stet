@@ -1,7 +1,11 @@
 // Turns a plan into operations, and measures them.
 //
-// Any tests come first, and then the copies from the old document, while their sources are intact.
-// Everything else follows in the order of the document.
+// The copies from the old document come first, while their sources are intact. Everything else
+// follows in the order of the document.
+//
+// A test goes right before the operation that drops its value, and has the same path. An earlier
+// one wouldn't do: the receiver may have an object where we have a list, or the reverse, and then
+// an insertion or a removal shifts the indexes on just one side.
 
 import ../core/patch { Operation }
 import ../core/paths
@@ -11,8 +15,7 @@ import ./outline { NodeId, Outline }
 import ./plan { Plan, SlotId }
 
 // `costs` has the bytes that each slot's own operations take, each with its comma. For each fetched
-// slot, `written_costs` has what it would take to send the value instead. `tested` has the slots
-// whose whole old value a test covers.
+// slot, `written_costs` has what it would take to send the value instead.
 //
 // A plan that's longer than `room` is sure to be rejected, so its operations stop being kept. In a
 // deep document, their paths could otherwise take far more memory than the document does.
@@ -20,7 +23,6 @@ pub data Script {
   operations: List<Operation> = [],
   costs: List<Int>,
   written_costs: Map<SlotId, Int> = Map(),
-  tested: Set<SlotId> = Set(),
   room: Int,
 }
 
@@ -51,10 +53,7 @@ pub fn write(outline: Outline, plan: Plan, room: Int) -> Script {
     if slot.fate is :fetched(:old_node(_, holder)) { writer.readers.increment(holder) }
   }
 
-  if plan.with_tests {
-    for id in plan.order { writer.add_test(id) }
-  }
-
+  if plan.with_tests { writer.test_displaced_items() }
   for id in plan.order {
     if plan.slots[id].fate is :fetched(:old_node(old_id, holder)) {
       writer.copy_old(old_id, holder, id)
@@ -74,15 +73,25 @@ fn Writer.emit(edit self, payer: SlotId, take operation: Operation) {
   if @script.room >= 0 { @script.operations.push(operation) }
 }
 
-// Tests an old value that the patch destroys or moves. A member that only changes position needs no
-// test, since it keeps its path.
-fn Writer.add_test(edit self, id: SlotId) {
-  slot = @plan.slots[id]
-  if slot.parent is some(parent) and @script.tested.has(parent) {
-    _ = @script.tested.add(id)
-  } else if slot.loses_old_value() or (slot.is_displaced() and @layout.is_item(id)) {
-    @emit(id, :test(@layout.path(id), @outline.nodes[slot.old_id()].value))
-    _ = @script.tested.add(id)
+// Tests each item that's kept but moved, before anything inside it changes. A member that only
+// changes position needs no test, since it keeps its path.
+fn Writer.test_displaced_items(edit self) {
+  var covered = Set<SlotId>()
+  for id in @plan.order {
+    slot = @plan.slots[id]
+    if slot.parent is some(parent) and covered.has(parent) {
+      _ = covered.add(id)
+    } else if slot.is_displaced() and @layout.is_item(id) and not slot.loses_old_value() {
+      @test_old_value(id, @layout.path(id))
+      _ = covered.add(id)
+    }
+  }
+}
+
+// Tests that the slot's old value is at `path`, if the patch has tests.
+fn Writer.test_old_value(edit self, id: SlotId, path: [Text]) {
+  if @plan.with_tests {
+    @emit(id, :test(path, @outline.nodes[@plan.slots[id].old_id()].value))
   }
 }
 
@@ -163,16 +172,20 @@ fn Writer.displace(edit self, id: SlotId) {
   source = @layout.path(id)
   @layout.shift(id, slot.new_place)
   container = slot.parent else panic("only a child is displaced")
-  @emit(container, :move(source, @layout.path(id), @layout.position(id)))
+  @emit(container, :move(source, @layout.path(id), @position(id)))
 }
 
 fn Writer.remove(edit self, id: SlotId, payer: SlotId) {
-  @emit(payer, :remove(@layout.path(id)))
+  path = @layout.path(id)
+  @test_old_value(id, path)
+  @emit(payer, :remove(path))
   @layout.vacate(id)
 }
 
 fn Writer.write_value(edit self, id: SlotId) {
-  @emit(id, @writing(id, @included_value(id)))
+  operation = @writing(id, @included_value(id))
+  if operation is :replace(path, _) { @test_old_value(id, path) }
+  @emit(id, operation)
   if @plan.slots[id].before is none { @layout.fill(id) }
 }
 
@@ -218,19 +231,34 @@ fn Writer.move_from(edit self, source: SlotId, id: SlotId) {
 
   // A move's destination is found after its source has been taken out.
   @layout.vacate(source)
-  if paths.is_inside(@layout.path(id), source_path) {
+  destination = @layout.path(id)
+  @layout.fill(source)
+  if paths.is_inside(destination, source_path) {
     // The destination has shifted to the source's index, and the RFC forbids such a move.
-    @layout.fill(source)
-    @fetch(id, :copy(source_path, @layout.path(id), @stated_position(id)))
+    @copy_to(source_path, id)
     @remove(source, payer: id)
-  } else {
-    @fetch(id, :move(source_path, @layout.path(id), @stated_position(id)))
+    return
   }
+
+  // So no test could say what a move will overwrite, and that's removed first instead.
+  is_cleared = @plan.with_tests and @is_overwritten(id)
+  if is_cleared { @remove(id, payer: id) }
+  if not @staged.has(id) { @test_old_value(source, source_path) }
+  @layout.vacate(source)
+  position = if is_cleared { @new_position(id) } else { @stated_position(id) }
+  @fetch(id, :move(source_path, destination, position))
+  if is_cleared { @layout.fill(id) }
 }
 
 fn Writer.copy_from(edit self, take source: List<Text>, id: SlotId) {
   @script.written_costs[id] = @written_cost(id)
-  @fetch(id, :copy(source, @layout.path(id), @stated_position(id)))
+  @copy_to(source, id)
+}
+
+fn Writer.copy_to(edit self, take source: List<Text>, id: SlotId) {
+  path = @layout.path(id)
+  if @is_overwritten(id) { @test_old_value(id, path) }
+  @fetch(id, :copy(source, path, @stated_position(id)))
 }
 
 fn Writer.fetch(edit self, id: SlotId, take operation: Operation) {
@@ -239,8 +267,15 @@ fn Writer.fetch(edit self, id: SlotId, take operation: Operation) {
     @layout.fill(id)
   } else if @layout.is_item(id) {
     // In a list, the value was inserted in front of the one that it replaces.
-    @emit(id, :remove(@layout.next_item_path(id)))
+    replaced = @layout.next_item_path(id)
+    @test_old_value(id, replaced)
+    @emit(id, :remove(replaced))
   }
+}
+
+// Returns true if a move or a copy to the slot lands on its old value, and not in front of it.
+fn Writer.is_overwritten(self, id: SlotId) -> Bool {
+  @plan.slots[id].before is not none and not @layout.is_item(id)
 }
 
 // Returns the bytes that it would take to send the slot's new value, where it's now fetched.
@@ -251,11 +286,17 @@ fn Writer.written_cost(self, id: SlotId) -> Int {
 }
 
 fn Writer.stated_position(self, id: SlotId) -> Size? {
-  if @plan.slots[id].before is none { @new_position(id) } else { none }
+  if @is_overwritten(id) { none } else { @new_position(id) }
 }
 
 // A new member goes last unless its position is given. A tested patch always gives it, because no
 // test can say that a member is absent, and a position refuses to overwrite one.
 fn Writer.new_position(self, id: SlotId) -> Size? {
-  if @layout.is_last(id) and not @plan.with_tests { none } else { @layout.position(id) }
+  if @layout.is_last(id) and not @plan.with_tests { none } else { @position(id) }
+}
+
+// In a tested patch an item has a position too. A list ignores it, but if the receiver has an
+// object there, it keeps the item from overwriting the member that's named by its index.
+fn Writer.position(self, id: SlotId) -> Size? {
+  if @plan.with_tests and @layout.is_item(id) { 0 } else { @layout.position(id) }
 }

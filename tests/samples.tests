@@ -11,11 +11,18 @@ const numbers: List<Text> = ["0", "1", "1.0", "2", "-30e5"]
 fn random_name(edit rng: Rng) -> Text { names[rng.below(names.size)] }
 
 pub fn random_tree(edit rng: Rng, depth: Int) -> Tree {
-  match rng.below(if depth > 0 { 12 } else { 5 }) {
+  match rng.below(if depth > 0 { 14 } else { 5 }) {
     0 => if rng.below(2) == 0 { :null } else { :bool(rng.below(2) == 0) }
     1 | 2 => :number(json.Number.of(numbers[rng.below(numbers.size)]) else panic("not a number"))
     3 | 4 => :text(random_name(edit rng).repeat(rng.below(3) * 45))
     5..=7 => :list(List.filled_by(rng.below(6), _ => random_tree(edit rng, depth - 1)))
+    8 => :list(List.filled_by(rng.below(14), _ => random_tree(edit rng, depth - 2)))
+    9 => {
+      // An object that a path can't tell from a list.
+      var object = json.from_members([])
+      for at in 0..rng.below(6) { _ = object.put("{at}", random_tree(edit rng, depth - 1)) }
+      object
+    }
     else => {
       var object = json.from_members([])
       for _ in 0..rng.below(6) {
@@ -49,7 +56,7 @@ fn existing_path(edit rng: Rng, document: Value) -> Path {
 }
 
 // Returns a path that may be in the document, or beside or under one that is.
-fn nearby_path(edit rng: Rng, document: Value) -> Path {
+pub fn nearby_path(edit rng: Rng, document: Value) -> Path {
   var path = existing_path(edit rng, document)
   if rng.below(2) == 0 { return path }
   if rng.below(4) > 0 { _ = path.pop() }
