@@ -48,8 +48,10 @@ These hold for every document and patch, in any call that doesn't panic, as one 
 ## What's checked on every call
 `diff` applies its own patch before returning it, and panics unless its tests pass and it makes exactly the new document.
 
+With tests, it also panics unless each operation that could remove or overwrite a value comes right after a test of its path, or has a position that makes it an insertion. It's proved that a patch which passes this check destroys only values that match its tests, whatever document it's applied to.
+
 ## What's only tested
 - A failure's reason, against a plain model.
 - That a patch or a document reads back from its JSON unchanged.
 - That `diff` finds moves and copies, and that no edits are longer than replacing their subtree. A patch isn't always the shortest possible.
-- That a patch with tests never destroys a value that its sender didn't expect.
+- That a patch with tests doesn't copy a value that its sender didn't expect. That holds only if the receiver has lists and objects where the sender does, since a path can't tell an index from a name.

@@ -4,6 +4,7 @@ pub module
 
 import ./core/applying { after_all, restores, stops_at }
 import ./core/change
+import ./core/guarding { drops_only_tested_values, is_guarded }
 import ./core/patch
 import ./core/paths
 import ./core/value
@@ -23,12 +24,16 @@ pub type Reason = change.Reason
 // add a member over one that exists.
 pub fn diff(before: Value, after: Value, with_tests: Bool = false) -> Patch {
   claim identical(after_all(before, result.operations), some(after))
+  claim if with_tests {
+    every receiver: Value { drops_only_tested_values(receiver, result.operations) }
+  }
 
   generated = generating.generate(before, after, with_tests)
 
   // The generator isn't proved, and a wrong patch would silently damage each receiver's document.
   applied = apply(before, generated) catch _ { panic("a generated patch failed to apply") }
   if applied.document != after { panic("a generated patch made the wrong document") }
+  if with_tests and not is_guarded(generated.operations) { panic("a generated patch lacks a test") }
   generated
 }
 

@@ -72,3 +72,17 @@ proof fn one_after_another(first: [Operation], second: [Operation], start: Value
     one_after_another(first[1..], second, next, middle)
   }
 }
+
+pub proof fn last_applies(document: Value, operations: [Operation]) {
+  require operations.size > 0
+  decreases operations.size
+
+  claim if after_all(document, operations) is some(end) {
+    after_all(document, operations[..operations.size - 1]) is some(reached)
+      and identical(after(reached, operations[operations.size - 1]), some(end))
+  }
+
+  if operations.size > 1 and after(document, operations[0]) is some(next) {
+    last_applies(next, operations[1..])
+  }
+}
