@@ -26,7 +26,7 @@ fn replacement(path: [Text], before: Value, after: Value, with_tests: Bool) -> L
 }
 
 // Looks at each subtree that both documents have under the same names. It stops at a list, where
-// one item may have several paths in the course of a patch.
+// one item may have several paths in the course of a patch. sizes.tests follows those.
 fn expect_no_long_edits(patch: Patch, before: Value, after: Value, path: [Text], with_tests: Bool) {
   inside = patch.operations.filter(operation => {
     operation.path().size > path.size and operation.path()[..path.size] == path
