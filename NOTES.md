@@ -23,5 +23,6 @@
 - Moving a member to its own path with no `position` makes it the last member.
 - The whole document can't be removed. It's never the source of a generated copy, and if it changes type, none of its parts is reused unless the new document is that part.
 - When values trade places, or one is wrapped where it stands, a generated patch briefly keeps a copy at the end of the document's top level, under a free name such as "_0".
-- A document may be nested 9,998 deep, so that a patch that carries it is within the JSON reader's 10,000.
+- A document may be nested 9,998 deep, so that a patch that carries it is within the JSON reader's 10,000. An operation that would go past that fails with `too_deep`, even if a later one would come back.
+- A program can build a deeper value by hand. An operation that takes out its deep part fails with `too_deep` too, since the undo would be refused, and `diff` panics if it needs such an operation.
 - JSON with a repeated name or half a surrogate pair is refused, since it can't be kept exactly.

@@ -36,7 +36,9 @@ A `Value` keeps the order of members and the spelling of numbers, and patches re
 ## Sizes
 Between two 15 MB lists of 200,000 records, 1% of them edited, `diff` took 0.6 s, and applying its 99 KB patch in place took 2 ms. Each insertion or removal takes time in proportion to the length of its list or object, up to about 1 ms at 200,000 members.
 
-Nothing limits how large or deep a patch can make a document, and each copy can double it. So apply a stranger's patch inside `tasks.isolated`, with limits on memory and CPU time.
+A patch can't nest a document more than 9,998 deep. To check that, an operation looks through the value that it adds, drops, or moves to another level.
+
+Nothing limits how large a patch can make a document, and each copy can double it. So apply a stranger's patch inside `tasks.isolated`, with limits on memory and CPU time.
 
 ## What's proved
 These hold for every document and patch, in any call that doesn't panic, as one may if it runs out of memory or stack.

@@ -31,7 +31,11 @@ pub fn diff(before: Value, after: Value, with_tests: Bool = false) -> Patch {
   generated = generating.generate(before, after, with_tests)
 
   // The generator isn't proved, and a wrong patch would silently damage each receiver's document.
-  applied = apply(before, generated) catch _ { panic("a generated patch failed to apply") }
+  applied = apply(before, generated) catch failure {
+    if failure.reason is :too_deep { panic("a document is nested more than 9,998 deep") }
+    panic("a generated patch failed to apply")
+  }
+
   if applied.document != after { panic("a generated patch made the wrong document") }
   if with_tests and not is_guarded(generated.operations) { panic("a generated patch lacks a test") }
   generated

@@ -3,12 +3,12 @@
 part meaning/patches
 
 import ./change {
-  Action, Outcome, Reason, Reversal, change, changed, leads_back, removal_is_added_back,
-  reversal_reverses,
+  Action, Outcome, Reason, Reversal, change, changed, dropped_by, leads_back, removal_is_added_back,
+  reversal_reverses, take_back, what_a_change_drops,
 }
 import ./patch { Operation, Patch }
 import ./paths { Path, is_inside }
-import ./value { Value, are_alike, value_at }
+import ./value { Value, are_alike, fits, value_at }
 
 // The operation that stopped a patch: its index from 0, its "op" and its "path".
 pub data Failure { index: Size, kind: Text, path: Path, reason: Reason }
@@ -109,13 +109,19 @@ fn perform(
   take given: Value,
   edit near: [Size],
 ) -> Operation fails Reason {
-  claim identical(
-    changed(old document, path, action, old given)?.node,
-    if succeeds { some(document) } else { none },
-  )
+  proved require if action is :remove { given is :null }
+  claim match changed(old document, path, action, old given) {
+    some(done)
+      if fits(old given, path.size)
+        and fits(dropped_by(old document, path, action, old given) else :null, path.size) =>
+          succeeds and identical(document, done.node)
+    else => fails
+  }
+
   claim if succeeds { restores([result], document, old document) }
   claim if fails { identical(document, old document) }
 
+  given_fits = given.fits_at(path)
   var held = given
   reversal = change(edit document, path, action, edit held, edit near)
   back = changed_path(path, reversal)
@@ -127,6 +133,13 @@ fn perform(
     Outcome { node: document, held, reversal },
     back,
   )
+
+  // An undo patch that carried a value past the limit might not be read back from its JSON.
+  if not (given_fits and held.fits_at(path)) {
+    take_back(edit document, back, reversal.action, edit held, edit near)
+    fail :too_deep
+  }
+
   as_operation(reversal.action, back, held)
 }
 
@@ -138,7 +151,7 @@ fn move(
   edit near: [Size],
 ) -> List<Operation> fails Reason {
   claim identical(
-    after_move(old document, source, path, position),
+    after(old document, :move(source, path, position)),
     if succeeds { some(document) } else { none },
   )
   claim if succeeds { restores(result, document, old document) }
@@ -154,14 +167,11 @@ fn move(
 
   spec lifted = Outcome { node: document, held, reversal: taken }
   proof removal_is_added_back(old document, source, :null)
+  proof what_a_change_drops(old document, source, :remove, :null)
   proof reversal_reverses(old document, source, :remove, :null, lifted, source)
 
   placed = change(edit document, path, :add(position), edit held, edit near) catch reason {
-    _ = change(edit document, source, taken.action, edit held, edit near) catch _ {
-      prove false  // So a failed move can't end in this panic.
-      panic("a value can always be put back")
-    }
-
+    take_back(edit document, source, taken.action, edit held, edit near)
     fail reason
   }
 
@@ -174,15 +184,44 @@ fn move(
     Outcome { node: document, held, reversal: placed },
     destination,
   )
+  prove identical(value_at(old document, source), some(lifted.held))
+  prove identical(value_at(document, destination), some(lifted.held))
+  prove identical(
+    dropped(old document, :move(source, path, position)),
+    if placed.action is :remove { none } else { some(held) },
+  )
+  prove identical(after_move(old document, source, path, position), some(document))
+
+  // The value is only measured where `keeps_to_limit` asks, so renaming a large one stays quick.
+  if source.size != path.size or placed.action is not :remove {
+    arrived = document.get_near(destination, edit near) else panic("the value was just put there")
+    deeper = if source.size > path.size { source } else { path }
+    if not (arrived.fits_at(deeper) and held.fits_at(path)) {
+      take_back(edit document, destination, placed.action, edit held, edit near)
+      take_back(edit document, source, taken.action, edit held, edit near)
+      fail :too_deep
+    }
+  }
+
+  prove keeps_to_limit(old document, :move(source, path, position))
   if placed.action is :remove
       and taken.action is :add(was_at)
       and not is_inside(source, destination) {
+    prove identical(after_move(document, destination, source, was_at), some(old document))
+    prove dropped(document, :move(destination, source, was_at)) is none
+    prove keeps_to_limit(document, :move(destination, source, was_at))
     return [:move(destination, source, was_at)]
   }
 
   // Moving the value back would leave out what it overwrote, or would look like a move into itself.
   moved = document.get_near(destination, edit near) else panic("the value was just put there")
   put_back = as_operation(taken.action, source, moved)
+  prove fits(moved, source.size) and fits(moved, path.size) and fits(held, path.size)
+  prove identical(
+    after(document, as_operation(placed.action, destination, held)),
+    some(lifted.node),
+  )
+  prove identical(after(lifted.node, put_back), some(old document))
   [as_operation(placed.action, destination, held), put_back]
 }
 

@@ -21,6 +21,7 @@ pub type Reason =
   | position_past_end
   | moves_into_itself
   | removes_document
+  | too_deep
 
 Reason is Shown {
   fn text(self) -> Text {
@@ -32,6 +33,7 @@ Reason is Shown {
       :position_past_end => "the position is past the end of the object"
       :moves_into_itself => "a value can't be moved into itself"
       :removes_document => "the whole document can't be removed"
+      :too_deep => "the value is nested too deeply for the document"
     }
   }
 }
@@ -69,6 +71,25 @@ pub fn change(
   near[0] = at
   if path.size == 1 and action is :remove { return remove(edit node, at, edit held) }
   change(edit node.child(at), path[1..], action, edit held, edit near[1..])
+}
+
+// Makes a change that's known to apply, as the reversal of the last one does.
+pub fn take_back(
+  edit node: Value,
+  path: [Text],
+  action: Action,
+  edit held: Value,
+  edit near: [Size],
+) {
+  proved require changed(node, path, action, held) is not none
+  claim changed(old node, path, action, old held) is some(outcome)
+    and identical(node, outcome.node)
+    and identical(held, outcome.held)
+
+  _ = change(edit node, path, action, edit held, edit near) catch _ {
+    prove false  // So a failed operation can't end in this panic.
+    panic("a change can always be taken back")
+  }
 }
 
 fn insert(edit parent: Value, step: Str, position: Size?, edit held: Value) -> Reversal

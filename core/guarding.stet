@@ -2,10 +2,9 @@
 
 part meaning/losses
 
-import ./applying { after_all }
-import ./change { Action, changed }
+import ./applying { after_all, dropped }
 import ./patch { Operation }
-import ./value { Value, are_alike, value_at }
+import ./value { Value, are_alike }
 
 // Returns true if each operation that could drop a value comes right after a test of its path.
 pub fn is_guarded(operations: [Operation]) -> Bool {

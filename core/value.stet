@@ -3,7 +3,7 @@
 // This isn't json.Tree, because a Tree can only put a member back in the middle of an object by
 // building the object again, and undoing a removal does just that.
 
-part meaning/edits, meaning/matching
+part meaning/edits, meaning/matching, meaning/nesting
 
 import json
 import ./paths
@@ -110,6 +110,25 @@ internal fn Value.get_near(self, path: [Text], edit near: [Size]) -> read Value?
   at = try @find(step, near[0])
   near[0] = at
   @children()[at].get_near(path[1..], edit near[1..])
+}
+
+// Returns true if the value would be within the limit on nesting at the end of this path.
+internal fn Value.fits_at(self, path: [Text]) -> Bool {
+  claim result == fits(self, path.size)
+
+  @nests_within(max_document_depth - path.size)
+}
+
+fn Value.nests_within(self, levels: Int) -> Bool {
+  claim result == is_within(self, levels)
+
+  if self is not :list(_) | :object(_) { return levels >= 0 }
+  if levels <= 0 { return false }
+  for child in @children() {
+    if not child.nests_within(levels - 1) { return false }
+  }
+
+  true
 }
 
 // Compares as a test operation does: members in any order, and numbers by value.

@@ -43,6 +43,12 @@ spec fn inserted(parent: Value, step: Text, position: Size?, held: Value) -> Out
   Outcome { node: try parent.with_new_child(at, step, held), held: :null, reversal }
 }
 
+// A change drops nothing if a removal is all that it takes to reverse it.
+pub spec fn dropped_by(document: Value, path: [Text], action: Action, given: Value) -> Value? {
+  done = try changed(document, path, action, given)
+  if done.reversal.action is :remove { none } else { done.held }
+}
+
 // True if `back` is `path`, but with an index in place of a "-" that appended an item.
 pub spec fn leads_back(back: [Text], path: [Text], reversal: Reversal) -> Bool {
   index = reversal.appended_at else return back == path
@@ -51,6 +57,21 @@ pub spec fn leads_back(back: [Text], path: [Text], reversal: Reversal) -> Bool {
     and back.size == path.size
     and back[..last] == path[..last]
     and paths.index_of(back[last]) == index
+}
+
+pub proof fn what_a_change_drops(node: Value, path: [Text], action: Action, given: Value) {
+  decreases path.size
+
+  about dropped_by
+
+  claim if dropped_by(node, path, action, given) is some(lost) {
+    identical(value.value_at(node, path), some(lost))
+      and (action is not :add(some(_)) or path.is_empty())
+  }
+
+  if path.size > 0 and node.position_of(path[0]) is some(at) {
+    what_a_change_drops(node.children()[at], path[1..], action, given)
+  }
 }
 
 pub proof fn removal_is_added_back(node: Value, path: [Text], held: Value) {
@@ -79,7 +100,8 @@ pub proof fn reversal_reverses(
 
   claim changed(done.node, back, done.reversal.action, done.held) is some(undone)
     and identical(undone.node, node)
-    and (action is :remove or identical(undone.held, held))
+    and identical(undone.held, if action is :remove { Value.null } else { held })
+    and (undone.reversal.action is :remove) == (action is :remove)
   claim action is :remove or identical(value.value_at(done.node, back), some(held))
   claim if done.reversal.action is :remove { done.held is :null and back.size > 0 }
 

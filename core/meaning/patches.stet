@@ -4,6 +4,10 @@ part of applying
 
 // The document after an operation, or none if the operation can't apply.
 pub spec fn after(document: Value, operation: Operation) -> Value? {
+  if keeps_to_limit(document, operation) { after_at_any_depth(document, operation) } else { none }
+}
+
+pub spec fn after_at_any_depth(document: Value, operation: Operation) -> Value? {
   match operation {
     :add(path, added, position) => changed(document, path, :add(position), added)?.node
     :remove(path) => changed(document, path, :remove, :null)?.node
@@ -24,6 +28,44 @@ spec fn after_move(document: Value, source: [Text], path: [Text], position: Size
   if source.is_empty() { return document }
   taken = try changed(document, source, :remove, :null)
   changed(taken.node, path, :add(position), taken.held)?.node
+}
+
+// The value that an operation removes or overwrites, if it applies and there is one.
+pub spec fn dropped(document: Value, operation: Operation) -> Value? {
+  match operation {
+    :add(path, added, position) => dropped_by(document, path, :add(position), added)
+    :remove(path) => dropped_by(document, path, :remove, :null)
+    :replace(path, new) => dropped_by(document, path, :replace, new)
+    :move(source, path, position) => {
+      taken = try changed(document, source, :remove, :null)
+      dropped_by(taken.node, path, :add(position), taken.held)
+    }
+    :copy(source, path, position) =>
+      dropped_by(document, path, :add(position), try value_at(document, source))
+    :test(_, _) => none
+  }
+}
+
+// True if what the operation puts in is within the limit on nesting. What it takes out has to be
+// too, or its undo would be refused. A move that stays on one level and drops nothing is exempt, so
+// that it needn't look through its value.
+pub spec fn keeps_to_limit(document: Value, operation: Operation) -> Bool {
+  lost = dropped(document, operation)
+  match operation {
+    :add(path, new, _) | :replace(path, new) =>
+      fits(new, path.size) and fits(lost else :null, path.size)
+    :remove(path) => fits(lost else :null, path.size)
+    :copy(source, path, _) =>
+      fits(value_at(document, source) else :null, path.size) and fits(lost else :null, path.size)
+    :move(source, path, _) => {
+      moved = value_at(document, source) else :null
+      (source.size == path.size and lost is none)
+        or (fits(moved, source.size)
+          and fits(moved, path.size)
+          and fits(lost else :null, path.size))
+    }
+    :test(_, _) => true
+  }
 }
 
 pub spec fn after_all(document: Value, operations: [Operation]) -> Value? {
