@@ -1,5 +1,7 @@
 // Rules that span several calls. Each function makes the real calls, and is proved to return true.
 
+import ./core/applying { carries_readable_values, what_applies_stays_readable }
+import ./core/value { fits }
 import ./pathpatch { Patch, Value, apply, apply_in_place }
 
 pub fn undo_restores_the_original(original: Value, patch: Patch) -> ProofOnly<Bool> {
@@ -20,4 +22,16 @@ pub fn a_patch_in_place_leaves_no_trace(original: Value, patch: Patch) -> ProofO
 
   _ = apply_in_place(edit document, undo) catch _ { return proof_only(false) }
   proof_only(identical(document, original))
+}
+
+pub fn nothing_gets_too_deep_to_read(original: Value, patch: Patch) -> ProofOnly<Bool> {
+  claim result
+
+  applied = apply(original, patch) catch _ { return proof_only(true) }
+  proof what_applies_stays_readable(original, patch.operations)
+  proof what_applies_stays_readable(applied.document, applied.undo.operations)
+  proof_only(
+    carries_readable_values(applied.undo.operations)
+      and (not fits(original, 0) or fits(applied.document, 0))
+  )
 }

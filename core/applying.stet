@@ -1,6 +1,6 @@
 // Applies patches, and records how to undo them.
 
-part meaning/patches
+part meaning/depths, meaning/patches
 
 import ./change {
   Action, Outcome, Reason, Reversal, change, changed, dropped_by, leads_back, removal_is_added_back,
@@ -8,7 +8,7 @@ import ./change {
 }
 import ./patch { Operation, Patch }
 import ./paths { Path, is_inside }
-import ./value { Value, are_alike, fits, value_at }
+import ./value { Value, are_alike, fits, is_within, value_at }
 
 // The operation that stopped a patch: its index from 0, its "op" and its "path".
 pub data Failure { index: Size, kind: Text, path: Path, reason: Reason }
