@@ -151,6 +151,13 @@ test "the tests count toward the choice between editing and replacing" {
     == "test /b [1,2,3]; replace /b [4,2,6]"
 }
 
+test "the test of an overwritten value doesn't count against a move or a copy, since both sides need it" {
+  expect tested_changes(`{"a":#a,"z":#z,"b":#b}`, `{"z":#z,"b":#a}`)
+    == "test /b #b; remove /b; test /a #a; move /a /b @1"
+  expect tested_changes(`{"a":#a,"b":#b,"z":#z}`, `{"a":2,"b":#a,"z":#z}`)
+    == "test /b #b; copy /a /b; test /a #a; replace /a 2"
+}
+
 test "moves into a new subtree are never longer than the parts that they save" {
   members = List.filled_by(9, at => "\"m{at}\":\"{at.zero_pad(42)}\"").join(",")
   inner = "\{{members},\"n\":1\}"

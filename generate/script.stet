@@ -282,7 +282,15 @@ fn Writer.is_overwritten(self, id: SlotId) -> Bool {
 fn Writer.written_cost(self, id: SlotId) -> Int {
   node = @outline.nodes[@plan.slots[id].new_id()]
   if @is_part(id) { return node.name.size + node.size }
-  cost_of(@writing(id, :null)) - "null".size + node.size
+  writing = @writing(id, :null)
+  var cost = cost_of(writing) - "null".size + node.size
+  if @plan.with_tests and writing is :replace(path, _) {
+    cost += cost_of(:test(path, :null))
+      - "null".size
+      + @outline.nodes[@plan.slots[id].old_id()].size
+  }
+
+  cost
 }
 
 fn Writer.stated_position(self, id: SlotId) -> Size? {
