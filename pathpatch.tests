@@ -5,3 +5,8 @@ test "apply returns the new document and a patch that undoes it" {
   expect applied.undo.json() == `[{"op":"add","path":"/a","value":1,"position":0}]`
   expect apply(applied.document, applied.undo).document == original
 }
+
+test "a path is written as a pointer, and read back" {
+  expect pointer(["a/b", "0"]) == "/a~1b/0"
+  expect parse_pointer("/a~1b/0") == some(["a/b", "0"])
+}

@@ -25,7 +25,7 @@ fn other_container(container: Value) -> Value? {
 }
 
 // Returns an operation that makes one more difference in the receiver's document.
-fn difference(edit rng: Rng, held: Value, number: Int, may_change_types: Bool) -> Operation? {
+fn difference(edit rng: Rng, held: Value, number: Int) -> Operation? {
   path = samples.nearby_path(edit rng, held)
   parent: Path = path[..max(0, path.size - 1)]
   match rng.below(6) {
@@ -33,12 +33,20 @@ fn difference(edit rng: Rng, held: Value, number: Int, may_change_types: Bool) -
     1 | 2 => :replace(path, private_value(edit rng, number))
     3 => :remove(path)
     4 => :replace(path, samples.random_value(edit rng, 0))
-    else => if may_change_types {
-      :replace(parent, try other_container(try held.get(parent)))
-    } else {
-      none
-    }
+    else => :replace(parent, try other_container(try held.get(parent)))
   }
+}
+
+// Returns true if some path leads to a list in one document and to an object in the other.
+fn types_differ(a: Value, b: Value) -> Bool {
+  steps = match (a, b) {
+    (:list(items), :list(_)) => List.filled_by(items.size, at => "{at}")
+    (:object(members), :object(_)) => copy members.names
+    (:list(_), :object(_)) | (:object(_), :list(_)) => return true
+    else => return false
+  }
+
+  steps.any(step => a.get([step]) is some(x) and b.get([step]) is some(y) and types_differ(x, y))
 }
 
 fn patched(document: Value, operations: [Operation]) -> Value? {
@@ -85,8 +93,9 @@ test "a tested patch destroys nothing unexpected, however the receiver differs" 
     // A difference is kept only if the patch overlooks it, so that those pile up.
     var held = copy before, got = copy after
     for number in 0..40 {
-      change = difference(edit rng, held, number, may_change_types) else continue
+      change = difference(edit rng, held, number) else continue
       next = patched(held, [change]) else continue
+      if not may_change_types and types_differ(before, next) { continue }
       got = patched(next, patch.operations) else continue
       held = next
     }
@@ -96,7 +105,7 @@ test "a tested patch destroys nothing unexpected, however the receiver differs" 
     for number in 0..40 {
       mark = private_mark(number)
       expect got_text.contains(mark) == held_text.contains(mark)
-      if not may_change_types { expect got_text.count(mark) == held_text.count(mark) }
+      if not types_differ(before, held) { expect got_text.count(mark) == held_text.count(mark) }
     }
   }
 }
