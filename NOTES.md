@@ -3,6 +3,8 @@
 ## Open questions about the spec
 - **Does "exactly" cover the order of an object's members, and how a number is spelled?** We say yes, for undoing and for generated patches, so both ends can compare a hash of the text. That takes one addition to JSON Patch, the optional `position`.
 - **What does a patch look like when it's encoded?** The spec names the six operations of RFC 6902 and no format, so we use that RFC's. Sizes are bytes of that JSON, with no whitespace.
+- **May a patch nest a document deeper than JSON can be read?** The spec gives no limit, but the reader has one, and rule 7 can't hold past it. We refuse the operation.
+- **Should a patch with tests fail whenever the receiver has an object for the sender's list, or the reverse?** JSON Patch can't test a type without the whole value, so we say no. Such a patch may apply, and may then move or copy the wrong value, but rule 6 holds.
 
 ## Rules that must always hold
 1. The patch that I generate turns my old document into exactly my new one.
@@ -15,7 +17,7 @@
 
 ## Other rules that a user would notice
 - If the edits and the replacement are the same size, the edits are kept. With tests, each side's tests count toward its size.
-- A test operation compares as the RFC says, with members in any order and numbers by value. `==` on values is exact.
+- A test operation compares as the RFC says, with members in any order and numbers by value. A number whose exponent has over 15 digits matches only its own spelling. `==` on values is exact.
 - Tests cover only what a patch touches, so it may still apply to a document that differs elsewhere. An insertion into a list has no test, but has `"position":0`, so that it can't overwrite a member if the receiver has an object there.
 - A value is tested right before it's removed or overwritten. A patch with tests removes a member before it moves another value there.
 - A patch with tests doesn't copy from a value that it leaves in place, since testing that value is as long as sending it.
@@ -25,4 +27,5 @@
 - When values trade places, or one is wrapped where it stands, a generated patch briefly keeps a copy at the end of the document's top level, under a free name such as "_0".
 - A document may be nested 9,998 deep, so that a patch that carries it is within the JSON reader's 10,000. An operation that would go past that fails with `too_deep`, even if a later one would come back.
 - A program can build a deeper value by hand. An operation that takes out its deep part fails with `too_deep` too, since the undo would be refused, and `diff` panics if it needs such an operation.
+- The reader refuses JSON of 1 GiB or more, and a patch whose value was built by hand past the limit on nesting. So those can be written, but not read back.
 - JSON with a repeated name or half a surrogate pair is refused, since it can't be kept exactly.

@@ -41,19 +41,21 @@ A patch can't nest a document more than 9,998 deep. To check that, an operation 
 Nothing limits how large a patch can make a document, and each copy can double it. So apply a stranger's patch inside `tasks.isolated`, with limits on memory and CPU time.
 
 ## What's proved
-These hold for every document and patch, in any call that doesn't panic, as one may if it runs out of memory or stack.
+These hold for every document and patch, in any call that doesn't panic, as one may if it runs out of memory or stack. What each operation means is defined in core/meaning/.
 - A patch that fails leaves the document exactly as it was.
-- A patch that succeeds has had all of its operations applied in order, as core/meaning/ defines them, and each of its tests has found a matching value. That this is what the RFC means is only tested.
+- A patch that succeeds has had all of its operations applied in order, and each of its tests has found a matching value. Two numbers match if they're spelled alike or std's `Number.compare` says they're equal, which the proof takes as given.
+- A patch fails only if one of its operations can't be applied, passes the limit on nesting, or is a test that doesn't match. The failure has the index, kind and path of the first such operation.
 - The undo patch always applies to the patched document, and gives back exactly the original (proved.stet).
-- A patch fails only if one of its operations can't be applied, or is a test that doesn't match. The failure has the index, kind and path of the first such operation.
+- A document that's within the limit on nesting stays within it, and an operation on it is refused for its depth only if the result would be past the limit. An undo patch never carries a value that's nested more than 9,998 deep.
 
 ## What's checked on every call
-`diff` applies its own patch before returning it, and panics unless its tests pass and it makes exactly the new document.
-
-With tests, it also panics unless each operation that could remove or overwrite a value comes right after a test of its path, or has a position that makes it an insertion. It's proved that a patch which passes this check destroys only values that match its tests, whatever document it's applied to.
+The generator isn't proved, so `diff` checks its patch before returning it, and panics if a check fails.
+- It applies the patch to the old document. The tests have to pass, and the result has to be exactly the new document.
+- With tests, each operation that could remove or overwrite a value has to come right after a test of its path, or have a position that makes it an insertion. It's proved that such a patch destroys only values that match its tests, whatever document it's applied to.
 
 ## What's only tested
-- A failure's reason, against a plain model.
-- That a patch or a document reads back from its JSON unchanged.
-- That `diff` finds moves and copies, and that no edits are longer than replacing their subtree. A patch isn't always the shortest possible.
+- That core/meaning/ says what the RFC does, and that a failure has the right reason. Both are compared with a plain model.
+- That a patch or a document reads back from its JSON unchanged, including at the limit on nesting.
+- That `diff` passes its own checks, and finds moves and copies.
+- That no subtree's edits are longer than replacing it, in lists as well as objects. A patch isn't always the shortest possible.
 - That a patch with tests doesn't copy a value that its sender didn't expect. That holds only if the receiver has lists and objects where the sender does, since a path can't tell an index from a name.

@@ -22,6 +22,8 @@ pub type Reason = change.Reason
 //
 // With `with_tests`, it tests each value that it removes, overwrites, moves or copies, and it won't
 // add a member over one that exists.
+//
+// It may panic if a document was built by hand, and is nested more than 9,998 deep.
 pub fn diff(before: Value, after: Value, with_tests: Bool = false) -> Patch {
   claim identical(after_all(before, result.operations), some(after))
   claim if with_tests {
