@@ -29,6 +29,8 @@ pub fn nothing_gets_too_deep_to_read(original: Value, patch: Patch) -> ProofOnly
 
   applied = apply(original, patch) catch _ { return proof_only(true) }
   proof what_applies_stays_readable(original, patch.operations)
+
+  // The undo patch applies, so it keeps to the limit like any other.
   proof what_applies_stays_readable(applied.document, applied.undo.operations)
   proof_only(
     carries_readable_values(applied.undo.operations)

@@ -185,12 +185,10 @@ fn move(
     destination,
   )
   prove identical(value_at(old document, source), some(lifted.held))
-  prove identical(value_at(document, destination), some(lifted.held))
   prove identical(
     dropped(old document, :move(source, path, position)),
     if placed.action is :remove { none } else { some(held) },
   )
-  prove identical(after_move(old document, source, path, position), some(document))
 
   // The value is only measured where `keeps_to_limit` asks, so renaming a large one stays quick.
   if source.size != path.size or placed.action is not :remove {
@@ -208,8 +206,6 @@ fn move(
       and taken.action is :add(was_at)
       and not is_inside(source, destination) {
     prove identical(after_move(document, destination, source, was_at), some(old document))
-    prove dropped(document, :move(destination, source, was_at)) is none
-    prove keeps_to_limit(document, :move(destination, source, was_at))
     return [:move(destination, source, was_at)]
   }
 

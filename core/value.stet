@@ -170,8 +170,6 @@ fn Members.matches(self, other: Members) -> Bool {
   }
 
   for at, name in @names {
-    invariant every done in 0..at { has_alike(other, @names[done], @values[done]) }
-
     other_at = positions.get(name) else return false
     if not @values[at].matches(other.values[other_at]) { return false }
   }

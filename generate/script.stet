@@ -240,7 +240,8 @@ fn Writer.move_from(edit self, source: SlotId, id: SlotId) {
     return
   }
 
-  // So no test could say what a move will overwrite, and that's removed first instead.
+  // Taking the source out may shift the destination, so a test can't say what a move would
+  // overwrite. A tested patch removes that value first.
   is_cleared = @plan.with_tests and @is_overwritten(id)
   if is_cleared { @remove(id, payer: id) }
   if not @staged.has(id) { @test_old_value(source, source_path) }
