@@ -31,7 +31,7 @@ Applying fails with a `Failure`, which has the operation's `index`, `kind` and `
 ## The format
 A patch is written as JSON Patch (RFC 6902). In Stet a path is a list of keys and indexes, such as `["users", "0", "name"]`.
 
-A `Value` keeps the order of members and the spelling of numbers, and patches reproduce both. For that, an add, a move or a copy may have a `"position"`, which says that a member is new and how many come before it. Other JSON Patch libraries should ignore it, and get the same document apart from member order. If your source shuffles members, sort both trees first, or the patch will reorder them too.
+A `Value` keeps the order of members and the spelling of numbers, and patches reproduce both. For that, an add, a move or a copy may have a `"position"`, which says that a member is new and how many come before it. Other JSON Patch libraries should ignore it, and get the same document apart from member order. But then nothing stops a patch with tests from adding a member over one that exists. If your source shuffles members, sort both trees first, or the patch will reorder them too.
 
 ## Sizes
 Between two 15 MB lists of 200,000 records, 1% of them edited, `diff` took 0.6 s, and applying its 99 KB patch in place took 2 ms. Each insertion or removal takes time in proportion to the length of its list or object, up to about 1 ms at 200,000 members.
