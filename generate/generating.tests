@@ -166,3 +166,27 @@ test "moves into a new subtree are never longer than the parts that they save" {
     "\{\"z\":[#b,#c,#d,#z],\"a\":{inner}\}",
   ).starts_with("replace /a {inner};")
 }
+
+// Each link takes its cargo from the next, so replacing one link spoils another's move.
+fn links(name: Str, offset: Int) -> Text {
+  List
+    .filled_by(12, at => "\"{at}\":\{\"{name}\":\"{(at + offset).zero_pad(15)}\",\"n\":1\}")
+    .join(",")
+}
+
+// Each pair's values are twice as long as those of the last.
+fn pairs(first: Str, second: Str) -> Text {
+  List
+    .filled_by(10, at => {
+      long = "x".repeat(20 << at)
+      "\"p{at}\":\{\"{first}\":\"1{long}\",\"{second}\":\"2{long}\"\}"
+    })
+    .join(",")
+}
+
+test "renamed members are moved, though another part of the document takes many rounds to plan" {
+  kept = "\"kept\":\"{"k".repeat(5_000)}\""
+  before = "\{{links("out", 0)},{pairs("a", "b")},{kept}\}"
+  after = "\{{links("in", 1)},{pairs("c", "d")},{kept}\}"
+  expect changes(before, after).count("x".repeat(320)) == 0
+}
