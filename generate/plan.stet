@@ -39,11 +39,12 @@ pub fn Slot.is_displaced(self) -> Bool { @old_place != @new_place }
 // Returns true if the slot's old value doesn't survive there.
 pub fn Slot.loses_old_value(self) -> Bool { @before is not none and @fate is not :same | :edited }
 
-// The choices that earlier plans showed to be too long, by new node.
+// The choices that earlier plans showed to be too long, by new node. A value that's shorter than
+// `margin` isn't fetched either.
 pub data Lessons {
   not_edited: Set<NodeId> = Set(),
   not_fetched: Set<NodeId> = Set(),
-  min_fetched_size: Size = 0,
+  margin: Size = 0,
 }
 
 // Slot 0 is the whole document, and a parent comes before its children. `order` lists the slots
@@ -85,7 +86,7 @@ fn Plan.choose_arrival(
 ) {
   new_id = @slots[id].new_id()
   node = outline.nodes[new_id]
-  may_fetch = node.size >= lessons.min_fetched_size and not lessons.not_fetched.has(new_id)
+  may_fetch = node.size >= lessons.margin and not lessons.not_fetched.has(new_id)
   if may_fetch and sources.claim_one(outline, @slots, id) is some(source) {
     @slots[id].fate = :fetched(source)
     return
