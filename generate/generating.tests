@@ -146,6 +146,11 @@ test "a tested patch copies only from what it tests, and says that a member is n
     == "test /b 1; copy /a /b; test /a #a; replace /a 2"
 }
 
+test "a tested patch copies from a value that it drops, though an equal one stays" {
+  expect tested_changes(`{"a":#a,"b":[#a]}`, `{"a":#a,"b":1,"c":#a}`)
+    == "copy /b/0 /c @2; test /b [#a]; replace /b 1"
+}
+
 test "the tests count toward the choice between editing and replacing" {
   expect tested_changes(`{"a":#a,"b":[1,2,3]}`, `{"a":#a,"b":[4,2,6]}`)
     == "test /b [1,2,3]; replace /b [4,2,6]"
