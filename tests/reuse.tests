@@ -82,3 +82,53 @@ test "a patch is about as short as the patches for each of its parts alone" (
   allowed = alone.sum(patch => patch.json().size + 30 * patch.operations.size)
   expect patch_for(sections, with_tests).json().size <= allowed
 }
+
+const long_size = 1_000
+
+// Returns the document with a long, numbered string in place of each string that isn't empty.
+fn lengthened(document: Value) -> Value {
+  match document {
+    :null | :bool(_) | :number(_) | :text("") => document
+    :text(text) => :text("<{text.size + text[0]}>{"x".repeat(long_size)}")
+    :list(items) => :list(items.map(item => lengthened(item)))
+    :object(members) => Value.of_members(
+      members.names,
+      members.values.map(member => lengthened(member)),
+    ) else panic("the names are distinct")
+  }
+}
+
+// Returns the numbers of the long strings in a value.
+fn long_values(document: Value) -> List<Text> {
+  if document is :text(text) and text.size > long_size { return [text.cut('>').0] }
+  document.children().flat_map(child => long_values(child))
+}
+
+fn sent_values(patch: Patch) -> List<Text> {
+  patch.operations.flat_map(operation => {
+    if operation is :add(_, sent, _) | :replace(_, sent) { long_values(sent) } else { [] }
+  })
+}
+
+// Returns the long strings that a patch with tests removes or replaces.
+fn dropped_values(patch: Patch) -> List<Text> {
+  var dropped = List<Text>()
+  for at, operation in patch.operations {
+    if operation is :remove(_) | :replace(_, _) and patch.operations[at - 1] is :test(_, tested) {
+      dropped.append(long_values(tested))
+    }
+  }
+
+  dropped
+}
+
+test "a patch with tests doesn't send a long value that it drops from somewhere else" (seed: u64) {
+  var rng = random.new(seed)
+  for _ in 0..10 {
+    (before, after) = samples.random_pair(edit rng)
+    section = Section { before: lengthened(before).json(), after: lengthened(after).json() }
+    patch = patch_for([section], with_tests: true)
+    dropped = dropped_values(patch)
+    expect sent_values(patch).filter(sent => dropped.has(sent)) == []
+  }
+}
