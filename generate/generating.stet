@@ -118,10 +118,11 @@ fn test_cost(outline: Outline, old_id: NodeId, new_id: NodeId) -> Int {
 // than edited member by member.
 fn savings_by_copying(outline: Outline, margin: Size) -> List<Int> {
   root = outline.new_root
+  twins = outline.old_twins(_ => true)
   var savings = List.filled(outline.nodes.size - root, 0)
   for id in reverse root..outline.nodes.size {
     node = outline.nodes[id]
-    if outline.old_twin(node) is some(twin) {
+    if twins[node.shape] is some(twin) {
       staged_cost =
         2 * (empty_fetch_cost + spare_cost) + outline.nodes[twin].pointer_size + node.pointer_size
       savings[id - root] = max(savings[id - root], node.size - staged_cost - margin)

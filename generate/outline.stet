@@ -23,7 +23,7 @@ pub data Node {
 }
 
 // The old document's nodes come first, from 0. In each document, shallower nodes come earlier.
-pub data Outline { nodes: List<Node>, new_root: NodeId, old_twins: List<NodeId?> }
+pub data Outline { nodes: List<Node>, new_root: NodeId, shape_count: Size }
 
 pub fn Outline.new(before: Value, after: Value) -> Outline {
   var nodes = List<Node>()
@@ -31,14 +31,25 @@ pub fn Outline.new(before: Value, after: Value) -> Outline {
   new_root = nodes.size
   add_nodes(edit nodes, after)
   shape_count = find_shapes(edit nodes)
-
-  var old_twins: List<NodeId?> = List.filled(shape_count, none)
-  for id in reverse 1..new_root { old_twins[nodes[id].shape] = id }
-  Outline { nodes, new_root, old_twins }
+  Outline { nodes, new_root, shape_count }
 }
 
-// Returns the shallowest part of the old document that equals the node.
-pub fn Outline.old_twin(self, node: Node) -> NodeId? { @old_twins[node.shape] }
+// Returns, for each shape, the part of the old document that has it and the shortest path, among
+// those that are usable.
+pub fn Outline.old_twins(self, is_usable: fn(NodeId) -> Bool) -> List<NodeId?> {
+  var twins: List<NodeId?> = List.filled(@shape_count, none)
+  for id in 1..@new_root {
+    if not is_usable(id) { continue }
+    node = @nodes[id]
+    if twins[node.shape] is some(best) and @nodes[best].pointer_size <= node.pointer_size {
+      continue
+    }
+
+    twins[node.shape] = id
+  }
+
+  twins
+}
 
 // Returns the steps from a node down to one inside it.
 pub fn Outline.steps(self, outer: NodeId, inner: NodeId) -> List<Text> {

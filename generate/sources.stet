@@ -15,24 +15,42 @@ pub type Sources {
   // be longer than the value.
   removed: Map<(Shape, SlotId?), List<SlotId>> = Map(),
 
-  // For each old node, its slot if it has one.
-  old_slots: List<SlotId?>,
+  // For each old node, its slot, or else the slot that it's inside.
+  holders: List<SlotId>,
+
+  // For each shape, the old node with the shortest path among those that may be copied.
+  originals: List<NodeId?>,
   written: Map<Shape, SlotId> = Map(),
-  with_tests: Bool,
 }
 
 pub fn Sources.new(outline: Outline, slots: [Slot], with_tests: Bool) -> Sources {
-  var sources = Sources { old_slots: List.filled(outline.new_root, none), with_tests }
+  holders = find_holders(outline, slots)
+
+  // A source that isn't tested anyway would need a test, which is as long as the value.
+  originals = outline.old_twins(id => not with_tests or slots[holders[id]].loses_old_value())
+  var sources = Sources { holders, originals }
   for id, slot in reverse slots {
-    old_id = slot.before else continue
-    sources.old_slots[old_id] = id
     if slot.fate is not :removed { continue }
-    node = outline.nodes[old_id]
+    node = outline.nodes[slot.old_id()]
     container: SlotId? = if node.size <= node.pointer_size { slot.parent } else { none }
     sources.removed.get_or_insert((node.shape, container), []).push(id)
   }
 
   sources
+}
+
+fn find_holders(outline: Outline, slots: [Slot]) -> List<SlotId> {
+  // A slot comes after its parent, and so does a node, so the innermost holder has the highest id.
+  var holders = List.filled(outline.new_root, SlotId(0))
+  for id, slot in slots {
+    if slot.before is some(old_id) { holders[old_id] = id }
+  }
+
+  for id in 0..holders.size {
+    if outline.nodes[id].parent is some(parent) { holders[id] = max(holders[id], holders[parent]) }
+  }
+
+  holders
 }
 
 // Offers a slot's value to the slots after it.
@@ -57,15 +75,11 @@ pub fn Sources.claim_one(edit self, outline: Outline, slots: [Slot], id: SlotId)
     }
   }
 
-  if outline.old_twin(node) is some(twin) and outline.nodes[twin].pointer_size < saving {
-    holder = @holder(outline, twin)
-
-    // If the whole document is overwritten, nothing old is left for its parts to be copied from.
-    is_available = id == 0 or slots[0].fate is :edited
-
-    // A source that isn't tested anyway would need a test, which is as long as the value.
-    is_trusted = not @with_tests or slots[holder].loses_old_value()
-    if is_available and is_trusted { return :old_node(twin, holder) }
+  // If the whole document is overwritten, nothing old is left for its parts to be copied from.
+  if (id == 0 or slots[0].fate is :edited)
+      and @originals[node.shape] is some(twin)
+      and outline.nodes[twin].pointer_size < saving {
+    return :old_node(twin, @holders[twin])
   }
 
   earlier = try @written.get(node.shape)
@@ -73,13 +87,5 @@ pub fn Sources.claim_one(edit self, outline: Outline, slots: [Slot], id: SlotId)
     :earlier_slot(earlier)
   } else {
     none
-  }
-}
-
-fn Sources.holder(self, outline: Outline, old_id: NodeId) -> SlotId {
-  var at = old_id
-  loop {
-    if @old_slots[at] is some(slot) { return slot }
-    at = outline.nodes[at].parent else panic("the whole document has a slot")
   }
 }
