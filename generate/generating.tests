@@ -121,6 +121,15 @@ test "a wrapped or unwrapped value is copied, and not edited part by part" {
     == "copy /a /_0; replace /a []; move /_0 /a/0"
 }
 
+test "a document that's wrapped, or changes type, isn't sent again" {
+  (before, after) = each(
+    (`[#a,#b,#c,#d]`, `{"data":[#a,#b,#c,#d]}`),
+    (`{"a":[#a,#b,#c,#d],"n":1}`, `[[#a,#b,#c,#d],2]`),
+  )
+
+  expect not changes(before, after).contains("#")
+}
+
 fn tested_changes(before: Str, after: Str) -> Text { changes(before, after, with_tests: true) }
 
 test "a test comes right before what destroys or moves its value" {
