@@ -132,3 +132,24 @@ test "a patch with tests doesn't send a long value that it drops from somewhere 
     expect sent_values(patch).filter(sent => dropped.has(sent)) == []
   }
 }
+
+// Returns the document as it is, or as a part of a new list or object.
+fn maybe_wrapped(edit rng: Rng, document: Value) -> Value {
+  forms: List<Text> = [`#`, `#`, `[#]`, `{"data":#,"page":1}`]
+  Value.parse(forms[rng.below(forms.size)].replace("#", document.json())) catch _ {
+    panic("not JSON")
+  }
+}
+
+test "a patch doesn't send a long value that's anywhere in the old document" (seed: u64) {
+  var rng = random.new(seed)
+  for _ in 0..10 {
+    (first, second) = samples.random_pair(edit rng)
+    before = maybe_wrapped(edit rng, lengthened(first))
+    after = maybe_wrapped(edit rng, lengthened(second))
+
+    // A document that's just a string has no place to keep a copy of itself.
+    held = before.children().flat_map(child => long_values(child))
+    expect sent_values(pathpatch.diff(before, after)).filter(sent => held.has(sent)) == []
+  }
+}
