@@ -23,7 +23,8 @@
 - A patch with tests doesn't copy from a value that it leaves in place, since testing that value is as long as sending it.
 - A `position` past the end of its object fails. In a list, or for the whole document, it's ignored.
 - Moving a member to its own path with no `position` makes it the last member.
-- The whole document can't be removed. It's never the source of a generated copy, and if it changes type, none of its parts is reused unless the new document is that part.
+- The whole document can't be removed.
+- If the document is wrapped, or its top level is replaced, a generated patch may copy it into itself (`"from":""`), patch the copy, and move that to the top. The receiver briefly holds it up to three times, and so does the undo patch. A patch with tests doesn't do this, nor does one for a document at the limit on nesting, so those may send its parts again.
 - When values trade places, or one is wrapped where it stands, a generated patch briefly keeps a copy at the end of the document's top level, under a free name such as "_0".
 - A document may be nested 9,998 deep, so that a patch that carries it is within the JSON reader's 10,000. An operation that would go past that fails with `too_deep`, even if a later one would come back.
 - A program can build a deeper value by hand. An operation that takes out its deep part fails with `too_deep` too, since the undo would be refused, and `diff` panics if it needs such an operation.

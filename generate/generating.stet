@@ -24,6 +24,47 @@ const first_margin = 16
 
 pub fn generate(before: Value, after: Value, with_tests: Bool) -> Patch {
   outline = Outline.new(before, after)
+  direct = settle(outline, with_tests)
+
+  // A detour ends by overwriting the whole document, and a test of that would carry both versions.
+  if with_tests or not could_reuse_more(outline, direct) { return direct }
+  indirect = detour(before, after) else return direct
+  if indirect.json().size < direct.json().size { indirect } else { direct }
+}
+
+// A plan never copies the whole old document, nor any part of it once the top level is replaced.
+// Returns true if this patch may be longer for that.
+fn could_reuse_more(outline: Outline, direct: Patch) -> Bool {
+  whole = outline.nodes[0]
+  if whole.size <= 2 * empty_fetch_cost { return false }
+  if outline.nodes[outline.new_root + 1..].any(node => node.shape == whole.shape) { return true }
+  direct.operations is [:replace([], _), ..]
+    and savings_by_copying(outline, margin: 0).any(saving => saving > 0)
+}
+
+// Returns a patch that copies the document into itself, patches the copy as it would any other
+// part, and then moves it to the top. Returns none if the document has no place for a copy.
+//
+// The old top level stays around the copy until the end. Nothing reads it, so it's left out of the
+// plan, and it doesn't matter if a copy overwrites one of its members.
+fn detour(before: Value, after: Value) -> Patch? {
+  if before is not :list(_) | :object(_) { return none }
+  if not (value.can_be_wrapped(before) and value.can_be_wrapped(after)) { return none }
+  step: Text = if before is :list(_) { "0" } else { "_0" }
+  (old_top, new_top) = (wrapped(before, step, like: before), wrapped(after, step, like: before))
+
+  var patch = settle(Outline.new(old_top, new_top), with_tests: false)
+  patch.operations.insert(0, :copy([], [step], none))
+  patch.operations.push(:move([step], [], none))
+  patch
+}
+
+fn wrapped(take only: Value, step: Str, like: Value) -> Value {
+  if like is :list(_) { return :list([only]) }
+  Value.of_members([step], [only]) else panic("one name isn't repeated")
+}
+
+fn settle(outline: Outline, with_tests: Bool) -> Patch {
   room = replace_cost(outline, outline.new_root)
     + if with_tests { test_cost(outline, 0, outline.new_root) } else { 0 }
   var lessons = Lessons {}, savings = savings_by_copying(outline, margin: 0), round = 0

@@ -130,6 +130,14 @@ test "a document that's wrapped, or changes type, isn't sent again" {
   expect not changes(before, after).contains("#")
 }
 
+test "a new top level is built in a copy of the document, whatever members the old one has" {
+  expect changes(`[#a,#b,#c,#d]`, `{"data":[#a,#b,#c,#d]}`)
+    == "copy  /0; copy /0 /1; replace /0 \{\}; move /1 /0/data; move /0 "
+  expect changes(`{"_0":[#a,#b],"_1":[#c,#d]}`, `[[#c,#d],[#a,#b]]`)
+    == "copy  /_0; copy /_0/_1 /_1; copy /_0/_0 /_2; replace /_0 []; move /_1 /_0/0; move /_2 /_0/1; move /_0 "
+  expect changes(`[#a]`, `{"data":[#a]}`) == `replace  {"data":[#a]}`
+}
+
 fn tested_changes(before: Str, after: Str) -> Text { changes(before, after, with_tests: true) }
 
 test "a test comes right before what destroys or moves its value" {

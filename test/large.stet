@@ -38,6 +38,7 @@ fn long_lists() {
   edited = list(200_000, id => record(id, if id % 100 == 0 { 1 } else { 0 }))
   check("records, 1% edited", records, edited, 2_000 * 52)
   check("the same, with tests", records, edited, 2_000 * 102, with_tests: true)
+  check("records, wrapped", records, "\{\"data\":{records}\}", 200)
   shifted = list(200_000, id => record(id + 5, 1))
   check("records, shifted and all edited", records, shifted, 200_000 * 52)
 

@@ -67,6 +67,16 @@ test "a generated patch between the deepest documents reads back" {
   expect outcome(:null, pathpatch.diff(:null, before, with_tests).operations) == "applied"
 }
 
+test "a document is only patched in a copy of itself if that's within the limit" {
+  (old_depth, new_depth) = each((limit - 1, limit - 1), (limit, limit - 1), (limit - 1, limit))
+  shared = Value.text("x".repeat(1_000))
+  before = Value.list([shared, nested(old_depth - 1)])
+  after = Value.of_members(["a", "b"], [shared, nested(new_depth - 1)]) else panic("distinct")
+  operations = pathpatch.diff(before, after).operations
+  expect outcome(before, operations) == "applied"
+  expect (operations[0] is :copy([], _, _)) == (max(old_depth, new_depth) < limit)
+}
+
 // Such a document can't be parsed, but a program can build one.
 test "a part that's already too deep isn't taken out, since it couldn't be put back" {
   document = Value.list([nested(limit), :null])

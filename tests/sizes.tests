@@ -67,7 +67,9 @@ fn replayed(before: Value, patch: Patch) -> Part {
       :move(_, path, _) => top.put(path, moved else panic("it was lifted"), is_add: true)
       :copy(source, path, _) => {
         copied = document.get(source) else panic("the source is there")
-        top.put(path, Part(copied, is_old: false), is_add: true)
+
+        // A copy of the whole document stands in for it, and is held to the same rule.
+        top.put(path, Part(copied, is_old: source.is_empty()), is_add: true)
       }
       :test(_, _) => {}
     }
@@ -102,7 +104,8 @@ test "no subtree's edits are longer than replacing it, in a list or out of one" 
   for _ in 0..20 {
     (before, after) = samples.random_pair(edit rng)
     patch = pathpatch.diff(before, after, with_tests)
-    expect_no_long_edits(replayed(before, patch), after, [], with_tests)
+    top: Path = if patch.operations is [:copy([], path, _), ..] { path } else { [] }
+    expect_no_long_edits(replayed(before, patch), after, top, with_tests)
   }
 }
 
