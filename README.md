@@ -58,4 +58,4 @@ The generator isn't proved, so `diff` checks its patch before returning it, and 
 - That a patch or a document reads back from its JSON unchanged, including at the limit on nesting.
 - That `diff` passes its own checks, and finds moves and copies.
 - That no subtree's edits are longer than replacing it, in lists as well as objects. A patch isn't always the shortest possible.
-- That a patch with tests doesn't copy a value that its sender didn't expect. That holds only if the receiver has lists and objects where the sender does, since a path can't tell an index from a name.
+- That a patch with tests doesn't move or copy a value that its sender didn't expect. That holds only if the receiver has lists and objects where the sender does, since a path can't tell an index from a name.

@@ -69,9 +69,18 @@ fn overwritten(document: Value, path: [Text]) -> Value? {
 }
 
 // Follows a patch that applies on both sides, and expects the receiver to lose only what the sender
-// does, at the same operation.
-fn expect_the_same_losses(patch: Patch, take sender: Value, take receiver: Value) {
+// does, at the same operation. If their types agree, it has to move and copy the same values too.
+fn expect_the_same_effects(patch: Patch, take sender: Value, take receiver: Value) {
+  types_agree = not types_differ(sender, receiver)
   for operation in patch.operations {
+    if types_agree
+        and operation is :move(source, path, _) | :copy(source, path, _)
+        and source != path {
+      expect receiver.get(source) is some(taken)
+        and sender.get(source) is some(expected)
+        and taken.matches(expected)
+    }
+
     if dropped(receiver, operation) is some(lost) {
       expect dropped(sender, operation) is some(expected) and lost.matches(expected)
     }
@@ -100,7 +109,7 @@ test "a tested patch destroys nothing unexpected, however the receiver differs" 
       held = next
     }
 
-    expect_the_same_losses(patch, before, held)
+    expect_the_same_effects(patch, before, held)
     (held_text, got_text) = (held.json(), got.json())
     for number in 0..40 {
       mark = private_mark(number)
