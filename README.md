@@ -20,7 +20,7 @@ Add it to your program with `stet add DIR local/pathpatch`, where DIR is this fo
 | Call | What it does |
 |-|-|
 | `diff(before, after)` | Returns a `Patch`. It moves or copies a subtree that reappears, and replaces a subtree whole when that's shorter than the edits inside it. |
-| `diff(before, after, with_tests: true)` | The same, but the patch tests each value that it removes, overwrites, moves or copies, and won't add a member over one that exists. |
+| `diff(before, after, with_tests: true)` | The same, but the patch tests each value that it removes, overwrites, moves or copies, and won't add a member over one that exists. It doesn't test the rest, so to refuse a repeat or the wrong version, keep a version number in the document. |
 | `apply(document, patch)` | Returns the new `document` and an `undo` patch. |
 | `apply_in_place(edit document, patch)` | Changes the document without copying it, and returns the undo patch. |
 | `Patch.parse(text)`, `patch.json()` | Read and write a patch. Its `operations` are a list that you can also inspect or build. |
@@ -34,7 +34,7 @@ A patch is written as JSON Patch (RFC 6902). In Stet a path is a list of keys an
 A `Value` keeps the order of members and the spelling of numbers, and patches reproduce both. For that, an add, a move or a copy may have a `"position"`, which says that a member is new and how many come before it. Other JSON Patch libraries should ignore it, and get the same document apart from member order. But then nothing stops a patch with tests from adding a member over one that exists. If your source shuffles members, sort both trees first, or the patch will reorder them too.
 
 ## Sizes
-Between two 15 MB lists of 200,000 records, 1% of them edited, `diff` took 0.6 s, and applying its 99 KB patch in place took 2 ms. Each insertion or removal takes time in proportion to the length of its list or object, up to about 1 ms at 200,000 members.
+Between two 15 MB lists of 200,000 records, 1% of them edited, `diff` took 0.6 s, and applying its 99 KB patch in place took 2 ms. Each insertion or removal takes time in proportion to the length of its list or object, about 1 ms at 200,000 members, and `diff` pays that too. So many of them in one place are slow: adding or removing 100,000 of 200,000 members takes about a minute, and shuffling an object of 40,000 takes 15 s.
 
 A patch can't nest a document more than 9,998 deep. To check that, an operation looks through the value that it adds, drops, or moves to another level.
 
