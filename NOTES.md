@@ -1,14 +1,5 @@
 # Notes
 
-## Open questions about the spec
-- **Does "exactly" cover the order of an object's members, and how a number is spelled?** We say yes, for undoing and for generated patches, so both ends can compare a hash of the text. That takes one addition to JSON Patch, the optional `position`.
-- **What does a patch look like when it's encoded?** The spec names the six operations of RFC 6902 and no format, so we use that RFC's. Sizes are bytes of that JSON, with no whitespace.
-- **May a patch nest a document deeper than JSON can be read?** The spec gives no limit, but the reader has one, and rule 7 can't hold past it. We refuse the operation.
-- **Should a patch with tests fail whenever the receiver has an object for the sender's list, or the reverse?** JSON Patch can't test a type without the whole value, so we say no. Such a patch may apply, and may then move or copy the wrong value, but rule 6 holds.
-- **Should a patch with tests notice that a list has shifted, or that it has already been applied?** We test only the values that it touches, so it may not. A change of `/1/stock` from 0 to 5 lands on another record if the receiver has an extra one in front and that stock is 0 too, and a patch that only inserts items can be applied twice. Testing whole items and their neighbors would catch most of this, with much longer patches. A version number in the document, changed by each patch, catches all of it.
-- **How many insertions and removals does one list or object have to take in a patch?** We assume a few thousand, and README.md has the times for more. Doing better means keeping wide containers in a tree, which changes the public `Value` and the proofs about it.
-- **Does a subtree "reappear" if it was also edited?** We say only within its own list. If a member is renamed and edited, its long parts are copied one by one, and the rest is sent: 238 KB for a 367 KB list with one changed record. The alternative is to search for similar subtrees, and then move and edit one.
-
 ## Rules that must always hold
 1. The patch that I generate turns my old document into exactly my new one.
 2. A patch applies completely, or leaves my document as it was.
@@ -19,9 +10,13 @@
 7. A patch means the same after it's been written as JSON and read back.
 
 ## Other rules that a user would notice
+- "Exactly" covers the order of an object's members and how a number is spelled, so both ends can compare a hash of the text.
+- A patch is encoded as RFC 6902, with the optional `position`. Sizes are bytes of that JSON, with no whitespace.
+- One list or object has to take a few thousand insertions and removals in a patch. More may be slow.
 - If the edits and the replacement are the same size, the edits are kept. With tests, each side's tests count toward its size.
 - A test operation compares as the RFC says, with members in any order and numbers by value. A number whose exponent has over 15 digits matches only its own spelling. `==` on values is exact.
-- Tests cover only what a patch touches, so it may still apply to a document that differs elsewhere. An insertion into a list has no test, but has `"position":0`, so that it can't overwrite a member if the receiver has an object there.
+- Tests check only the values that a patch touches, so it may still apply to a document that differs elsewhere. They needn't notice a list that has shifted, a patch that's applied twice, or an object in place of a list. Rule 6 holds even then.
+- In a patch with tests, an insertion into a list has no test, but has `"position":0`, so that it can't overwrite a member if the receiver has an object there.
 - A value is tested right before it's removed or overwritten. A member that only changes position isn't tested. A patch with tests removes a member before it moves another value there.
 - A patch with tests doesn't copy from a value that it leaves in place, since testing that value is as long as sending it.
 - A `position` past the end of its object fails. In a list, or for the whole document, it's ignored.

@@ -20,7 +20,7 @@ Add it to your program with `stet add DIR local/pathpatch`, where DIR is this fo
 | Call | What it does |
 |-|-|
 | `diff(before, after)` | Returns a `Patch`. It moves or copies a subtree that reappears, and replaces a subtree whole when that's shorter than the edits inside it. |
-| `diff(before, after, with_tests: true)` | The same, but the patch tests each value that it removes, overwrites, moves or copies, and won't add a member over one that exists. It doesn't test the rest, so to refuse a repeat or the wrong version, keep a version number in the document. |
+| `diff(before, after, with_tests: true)` | The same, but the patch tests each value that it removes, overwrites, moves or copies, and won't add a member over one that exists. It doesn't test the rest, so it may not notice a shifted list, a repeat, or an object in place of a list. To refuse a repeat or the wrong version, keep a version number in the document. |
 | `apply(document, patch)` | Returns the new `document` and an `undo` patch. |
 | `apply_in_place(edit document, patch)` | Changes the document without copying it, and returns the undo patch. |
 | `Patch.parse(text)`, `patch.json()` | Read and write a patch. Its `operations` are a list that you can also inspect or build. |
