@@ -58,6 +58,11 @@ test "what's out of order is moved, and may be edited too" {
   expect changes(`[[#a,0],#b,#c]`, `[#b,#c,[#a,1]]`) == "move /0 /2; replace /2/1 1"
 }
 
+test "what's out of order is sent whole, if that's shorter than moving and editing it" {
+  expect changes(`{"a":[1],"b":#b,"c":#c}`, `{"b":#b,"c":#c,"a":[2]}`) == "remove /a; add /a [2]"
+  expect tested_changes(`[[#a,0,0],#b,#c]`, `[#b,#c,[#a,1,1]]`).count("replace") == 0
+}
+
 test "a subtree is replaced whole when that's shorter, and its parent is still edited" {
   expect changes(`{"a":#a,"b":[1,2,3]}`, `{"a":#a,"b":[4,2,6]}`) == "replace /b [4,2,6]"
   expect changes(`{"a":1,"b":2}`, `{"a":3,"b":4}`) == `replace  {"a":3,"b":4}`
