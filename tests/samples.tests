@@ -101,10 +101,21 @@ pub fn mutated(edit rng: Rng, document: Value) -> Value {
   changed
 }
 
+// Returns the document after one of its values is edited and then moved, if that move applies.
+fn with_edited_move(edit rng: Rng, document: Value) -> Value {
+  source = existing_path(edit rng, document)
+  edited = mutated(edit rng, document.get(source) else panic("the path is there"))
+  path = if rng.below(4) == 0 { copy source } else { nearby_path(edit rng, document) }
+  position: Size? = if rng.below(4) == 0 { rng.below(3) } else { none }
+  patch = Patch { operations: [:replace(source, edited), :move(source, path, position)] }
+  (pathpatch.apply(document, patch) catch _ { return document }).document
+}
+
 // Returns two documents, which are usually related.
 pub fn random_pair(edit rng: Rng) -> (Value, Value) {
   var first = random_value(edit rng, 3)
   while first.json().size < 200 and rng.below(10) > 0 { first = random_value(edit rng, 3) }
-  second = if rng.below(8) == 0 { random_value(edit rng, 3) } else { mutated(edit rng, first) }
+  var second = if rng.below(8) == 0 { random_value(edit rng, 3) } else { mutated(edit rng, first) }
+  while rng.below(2) == 0 { second = with_edited_move(edit rng, second) }
   if rng.below(2) == 0 { (first, second) } else { (second, first) }
 }

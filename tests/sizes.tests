@@ -1,12 +1,24 @@
-// Checks that the edits inside a subtree are never longer than replacing it. An item may have
-// several paths in the course of a patch, so the patch is replayed on a tree that keeps the costs.
+// Checks that the edits inside a subtree are never longer than replacing it, and that a move and
+// edits are never longer than sending it. An item may have several paths in the course of a patch,
+// so the patch is replayed on a tree that keeps the costs.
 
 import pathpatch { Operation, Patch, Path, Value }
 import random
 import ./samples
 
 // A subtree, with the value that it started as, and the bytes of the operations inside it.
-type Part { start: Value, is_old: Bool, names: List<Text>, parts: List<Part>, cost: Int = 0 }
+//
+// If it was moved, `fare` is what that took, less what it would take to drop it and send a value of
+// no length.
+type Part {
+  start: Value,
+  is_old: Bool,
+  names: List<Text>,
+  parts: List<Part>,
+  cost: Int = 0,
+  is_tested: Bool = false,
+  fare: Int? = none,
+}
 
 fn Part.new(start: Value, is_old: Bool) -> Part {
   Part {
@@ -33,6 +45,14 @@ fn Part.charge(edit self, path: [Text], cost: Int) {
   if path.size > 1 { @parts[@existing(path[0])].charge(path[1..], cost) }
 }
 
+fn Part.mark_tested(edit self, path: [Text]) {
+  if path.is_empty() {
+    @is_tested = true
+  } else {
+    @parts[@existing(path[0])].mark_tested(path[1..])
+  }
+}
+
 fn Part.lift(edit self, path: [Text]) -> Part {
   at = @existing(path[0])
   if path.size > 1 { return @parts[at].lift(path[1..]) }
@@ -42,6 +62,7 @@ fn Part.lift(edit self, path: [Text]) -> Part {
 
 fn Part.put(edit self, path: [Text], take part: Part, is_add: Bool) {
   if path.is_empty() {
+    expect @fare is none  // A value isn't moved just to be overwritten.
     self = part
   } else if path.size == 1 and is_add and @start is :list(_) {
     @parts.insert(@existing(path[0]), part)
@@ -55,7 +76,21 @@ fn Part.put(edit self, path: [Text], take part: Part, is_add: Bool) {
 
 fn cost_of(operation: Operation) -> Int { operation.json().size + 1 }
 
-fn replayed(before: Value, patch: Patch) -> Part {
+// Returns the bytes of an operation that sends a value where this one puts it, without the value.
+fn sending_cost(document: Value, path: [Text], position: Size?) -> Int {
+  is_overwrite = position is none
+    and document.get(path) is not none
+    and (path.is_empty() or document.get(path[..path.size - 1]) is some(:object(_)))
+  sending: Operation = if is_overwrite {
+    :replace(path, :null)
+  } else {
+    :add(path, :null, position)
+  }
+
+  cost_of(sending) - "null".size
+}
+
+fn replayed(before: Value, patch: Patch, with_tests: Bool) -> Part {
   var top = Part(before, is_old: true), document = copy before
   for operation in patch.operations {
     moved: Part? = if operation is :move(source, _, _) { top.lift(source) } else { none }
@@ -64,14 +99,26 @@ fn replayed(before: Value, patch: Patch) -> Part {
       :add(path, added, _) => top.put(path, Part(added, is_old: false), is_add: true)
       :remove(path) => _ = top.lift(path)
       :replace(path, new) => top.put(path, Part(new, is_old: false), is_add: false)
-      :move(_, path, _) => top.put(path, moved else panic("it was lifted"), is_add: true)
+      :move(source, path, position) => {
+        var part = moved else panic("it was lifted")
+        var dropping_cost = cost_of(:remove(source))
+        if with_tests and not part.is_tested { dropping_cost += cost_of(:test(source, part.start)) }
+        lifted = pathpatch.apply(document, Patch { operations: [:remove(source)] }).document
+
+        // A move to the top only ends a patch that worked in a copy of the whole document.
+        if not path.is_empty() {
+          part.fare = cost_of(operation) - dropping_cost - sending_cost(lifted, path, position)
+        }
+
+        top.put(path, part, is_add: true)
+      }
       :copy(source, path, _) => {
         copied = document.get(source) else panic("the source is there")
 
         // A copy of the whole document stands in for it, and is held to the same rule.
         top.put(path, Part(copied, is_old: source.is_empty()), is_add: true)
       }
-      :test(_, _) => {}
+      :test(path, _) => top.mark_tested(path)
     }
 
     _ = pathpatch.apply_in_place(edit document, Patch { operations: [operation] })
@@ -81,6 +128,8 @@ fn replayed(before: Value, patch: Patch) -> Part {
 }
 
 fn expect_no_long_edits(part: Part, after: Value, path: [Text], with_tests: Bool) {
+  if part.fare is some(fare) and part.cost > 0 { expect fare + part.cost <= after.json().size }
+
   if part.is_old {
     tested = if with_tests { cost_of(:test(path, part.start)) } else { 0 }
     expect part.cost <= tested + cost_of(:replace(path, after))
@@ -105,7 +154,7 @@ test "no subtree's edits are longer than replacing it, in a list or out of one" 
     (before, after) = samples.random_pair(edit rng)
     patch = pathpatch.diff(before, after, with_tests)
     top: Path = if patch.operations is [:copy([], path, _), ..] { path } else { [] }
-    expect_no_long_edits(replayed(before, patch), after, top, with_tests)
+    expect_no_long_edits(replayed(before, patch, with_tests), after, top, with_tests)
   }
 }
 
@@ -120,12 +169,33 @@ test "an item that shifts is replaced as soon as that's a byte shorter" {
     before = Value.parse(padded(old_count, "[1,\"{filler}\",2,3]"))
     after = Value.parse(padded(new_count, "[4,\"{filler}\",5,6]"))
     patch = pathpatch.diff(before, after, with_tests)
-    top = replayed(before, patch)
+    top = replayed(before, patch, with_tests)
     expect_no_long_edits(top, after, [], with_tests)
     if top.parts[new_count].is_old { has_edited = true } else { has_replaced = true }
   }
 
   expect has_edited and has_replaced
+}
+
+test "a value that changes place is sent whole as soon as that's a byte shorter" {
+  with_tests = each(false, true)
+  (old_form, new_form) =
+    each(("[#,$,$]", "[$,$,#]"), (`{"a":#,"y":$,"z":$}`, `{"y":$,"z":$,"a":#}`))
+  var has_moved = false, has_sent = false
+  for length in 0..300 {
+    before = filled_in(old_form, "[1,\"{"x".repeat(length)}\",2,3]")
+    after = filled_in(new_form, "[4,\"{"x".repeat(length)}\",5,6]")
+    patch = pathpatch.diff(before, after, with_tests)
+    expect_no_long_edits(replayed(before, patch, with_tests), after, [], with_tests)
+    if patch.json().contains(`"move"`) { has_moved = true } else { has_sent = true }
+  }
+
+  expect has_moved and has_sent
+}
+
+// Puts the value at #, and a long string that keeps the rest worth editing at each $.
+fn filled_in(form: Str, value: Str) -> Value {
+  Value.parse(form.replace("#", value).replace("$", "\"{"k".repeat(400)}\""))
 }
 
 fn padded(count: Size, last: Str) -> Text {
