@@ -8,6 +8,7 @@
 5. I never send edits to a subtree when replacing it whole would be smaller.
 6. A patch with tests never destroys a value that its sender didn't expect to be there.
 7. A patch means the same after it's been written as JSON and read back.
+8. I never send a move and edits when sending the subtree whole would be smaller, tests included.
 
 ## Other rules that a user would notice
 - "Exactly" covers the order of an object's members and how a number is spelled, so both ends can compare a hash of the text.

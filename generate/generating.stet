@@ -122,19 +122,16 @@ fn learn(
     slot = draft.slots[id]
     if slot.fate is :edited {
       var cost = replace_cost(outline, slot.new_id())
-      if draft.with_tests {
-        cost += test_cost(outline, slot.old_id(), slot.new_id())
-      } else {
-        cost -= savings[slot.new_id() - outline.new_root]
-      }
-
+      if draft.with_tests { cost += test_cost(outline, slot.old_id(), slot.new_id()) }
+      if written.written_costs.get(id) is some(resent) { cost = min(cost, resent) }
+      if not draft.with_tests { cost -= savings[slot.new_id() - outline.new_root] }
       if cost < costs[id] {
         costs[id] = cost
         _ = lessons.not_edited.add(slot.new_id())
         has_learned = true
       }
-    } else if written.written_costs.get(id) is some(cost) and cost < costs[id] {
-      costs[id] = cost
+    } else if slot.fate is :fetched(_) and written.written_costs[id] < costs[id] {
+      costs[id] = written.written_costs[id]
       _ = lessons.not_fetched.add(slot.new_id())
       has_learned = true
     }

@@ -74,11 +74,9 @@ pub fn Layout.fill(edit self, id: SlotId) { @add_count(id, 1) }
 
 pub fn Layout.vacate(edit self, id: SlotId) { @add_count(id, -1) }
 
-// Moves a filled slot to another of its container's places.
+// Moves an empty slot to another of its container's places.
 pub fn Layout.shift(edit self, id: SlotId, place: Size) {
-  @vacate(id)
   @spots[id].place = @container(id).first_place + place
-  @fill(id)
 }
 
 pub fn Layout.is_item(self, id: SlotId) -> Bool { id != 0 and @container(id).is_list }

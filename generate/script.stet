@@ -11,11 +11,11 @@ import ../core/patch { Operation }
 import ../core/paths
 import ../core/value { Value }
 import ./layout { Layout }
-import ./outline { NodeId, Outline }
+import ./outline { Node, NodeId, Outline }
 import ./plan { Plan, SlotId }
 
 // `costs` has the bytes that each slot's own operations take, each with its comma. For each fetched
-// slot, `written_costs` has what it would take to send the value instead.
+// or displaced slot, `written_costs` has what it would take to send the value instead.
 //
 // A plan that's longer than `room` is sure to be rejected, so its operations stop being kept. In a
 // deep document, their paths could otherwise take far more memory than the document does.
@@ -34,6 +34,9 @@ type Writer {
 
   // The slots that need no visit: those that a move empties, and those that were filled early.
   settled: Set<SlotId> = Set(),
+
+  // The displaced slots whose old values have been removed.
+  emptied: Set<SlotId> = Set(),
 
   // For each slot, how many copies from its old value are still to be made.
   readers: Map<SlotId, Int> = Map(),
@@ -66,6 +69,11 @@ pub fn write(outline: Outline, plan: Plan, room: Int) -> Script {
 
 pub fn cost_of(operation: Operation) -> Size { operation.json().size + 1 }
 
+// Returns the cost of an operation that has null in place of the node's value.
+fn cost_with(operation: Operation, node: Node) -> Int {
+  cost_of(operation) - "null".size + node.size
+}
+
 fn Writer.emit(edit self, payer: SlotId, take operation: Operation) {
   cost = cost_of(operation)
   @script.costs[payer] += cost
@@ -96,7 +104,8 @@ fn Writer.test_old_value(edit self, id: SlotId, path: [Text]) {
 }
 
 fn Writer.visit(edit self, id: SlotId) {
-  if @plan.slots[id].is_displaced() { @displace(id) }
+  @make_way(id)
+  if @plan.slots[id].is_displaced() and not @emptied.has(id) { @displace(id) }
   if @settled.has(id) { return }
   match @plan.slots[id].fate {
     :same | :edited | :included => {}
@@ -113,14 +122,22 @@ fn Writer.visit(edit self, id: SlotId) {
 fn Writer.copy_old(edit self, old_id: NodeId, holder: SlotId, id: SlotId) {
   // A part of a written value has nowhere to go until that value is there.
   outer = @outermost_written(id)
-  if outer != id and not @settled.has(outer) and not @would_disturb_source(outer) {
-    @write_value(outer)
-    _ = @settled.add(outer)
+  if not @settled.has(outer) and not @would_disturb_source(outer) {
+    @make_way(outer)
+    if outer != id {
+      @write_value(outer)
+      _ = @settled.add(outer)
+    }
   }
 
   @readers[holder] -= 1
   source = @layout.path(holder) + @outline.steps(@plan.slots[holder].old_id(), old_id)
-  is_ready = if outer == id { not @would_disturb_source(id) } else { @settled.has(outer) }
+  is_ready = if outer == id {
+    not (@would_disturb_source(id) or @must_make_way(id))
+  } else {
+    @settled.has(outer)
+  }
+
   if is_ready {
     @copy_from(source, id)
     _ = @settled.add(id)
@@ -166,13 +183,38 @@ fn Writer.spare_name(edit self) -> Text {
   }
 }
 
-// The container pays for this, since it's needed whatever happens inside the slot.
+// A displaced value isn't moved just to be overwritten. It's removed, and the new one is added.
+fn Writer.must_make_way(self, id: SlotId) -> Bool {
+  @plan.slots[id].is_displaced() and @plan.slots[id].loses_old_value() and not @emptied.has(id)
+}
+
+fn Writer.make_way(edit self, id: SlotId) {
+  if not @must_make_way(id) { return }
+  slot = @plan.slots[id]
+  @remove(id, payer: slot.parent else panic("only a child is displaced"))
+  @layout.shift(id, slot.new_place)
+  _ = @emptied.add(id)
+}
+
+// Returns true if a value that arrives at the slot has no old one to replace.
+fn Writer.is_vacant(self, id: SlotId) -> Bool { @plan.slots[id].before is none or @emptied.has(id) }
+
+// The container pays for this, so it's taken off the cost of sending the value instead.
 fn Writer.displace(edit self, id: SlotId) {
   slot = @plan.slots[id]
   source = @layout.path(id)
+  @layout.vacate(id)
   @layout.shift(id, slot.new_place)
+  @layout.fill(id)
   container = slot.parent else panic("only a child is displaced")
-  @emit(container, :move(source, @layout.path(id), @position(id)))
+  path = @layout.path(id)
+  operation: Operation = :move(source, path, @position(id))
+  adding: Operation = :add(path, :null, @new_position(id))
+  @script.written_costs[id] = @test_cost(id, source)
+    + cost_of(:remove(source))
+    + cost_with(adding, @outline.nodes[slot.new_id()])
+    - cost_of(operation)
+  @emit(container, operation)
 }
 
 fn Writer.remove(edit self, id: SlotId, payer: SlotId) {
@@ -186,16 +228,12 @@ fn Writer.write_value(edit self, id: SlotId) {
   operation = @writing(id, @included_value(id))
   if operation is :replace(path, _) { @test_old_value(id, path) }
   @emit(id, operation)
-  if @plan.slots[id].before is none { @layout.fill(id) }
+  if @is_vacant(id) { @layout.fill(id) }
 }
 
 fn Writer.writing(self, id: SlotId, take written: Value) -> Operation {
   path = @layout.path(id)
-  if @plan.slots[id].before is none {
-    :add(path, written, @stated_position(id))
-  } else {
-    :replace(path, written)
-  }
+  if @is_vacant(id) { :add(path, written, @stated_position(id)) } else { :replace(path, written) }
 }
 
 // Returns the slot's new value, without the parts that will be fetched into it.
@@ -264,7 +302,7 @@ fn Writer.copy_to(edit self, take source: List<Text>, id: SlotId) {
 
 fn Writer.fetch(edit self, id: SlotId, take operation: Operation) {
   @emit(id, operation)
-  if @plan.slots[id].before is none {
+  if @is_vacant(id) {
     @layout.fill(id)
   } else if @layout.is_item(id) {
     // In a list, the value was inserted in front of the one that it replaces.
@@ -276,7 +314,7 @@ fn Writer.fetch(edit self, id: SlotId, take operation: Operation) {
 
 // Returns true if a move or a copy to the slot lands on its old value, and not in front of it.
 fn Writer.is_overwritten(self, id: SlotId) -> Bool {
-  @plan.slots[id].before is not none and not @layout.is_item(id)
+  not @is_vacant(id) and not @layout.is_item(id)
 }
 
 // Returns the bytes that it would take to send the slot's new value, where it's now fetched.
@@ -284,14 +322,13 @@ fn Writer.written_cost(self, id: SlotId) -> Int {
   node = @outline.nodes[@plan.slots[id].new_id()]
   if @is_part(id) { return node.name.size + node.size }
   writing = @writing(id, :null)
-  var cost = cost_of(writing) - "null".size + node.size
-  if @plan.with_tests and writing is :replace(path, _) {
-    cost += cost_of(:test(path, :null))
-      - "null".size
-      + @outline.nodes[@plan.slots[id].old_id()].size
-  }
+  cost_with(writing, node) + if writing is :replace(path, _) { @test_cost(id, path) } else { 0 }
+}
 
-  cost
+// Returns the bytes that `test_old_value` would take.
+fn Writer.test_cost(self, id: SlotId, path: [Text]) -> Int {
+  if not @plan.with_tests { return 0 }
+  cost_with(:test(path, :null), @outline.nodes[@plan.slots[id].old_id()])
 }
 
 fn Writer.stated_position(self, id: SlotId) -> Size? {
