@@ -3,7 +3,7 @@
 // A poor choice here makes a patch longer, but not wrong.
 
 import diff
-import ./outline { Node, Outline, Shape }
+import ./outline { Node, NodeId, Outline, Shape }
 
 // About how many bytes an operation takes, apart from a value.
 const operation_size = 48
@@ -43,7 +43,9 @@ fn pair_members(before: [Node], after: [Node]) -> Origins {
 fn pair_items(outline: Outline, before: [Node], after: [Node]) -> Origins {
   var origins = pair_equal_items(before, after)
   pair_moved_items(before, after, edit origins)
-  pair_similar_items(outline, before, after, edit origins)
+  giants = find_giants(before, after)
+  pair_similar_items(outline, before, after, giants, edit origins)
+  if giants is some((old_at, new_at)) { pair_if_in_order(edit origins, old_at, new_at) }
   pair_neighbors(edit origins, before.size)
   origins
 }
@@ -83,12 +85,40 @@ fn pair_moved_items(before: [Node], after: [Node], edit origins: [Size?]) {
   }
 }
 
+// Returns the old and the new item that are each nearly all of their list, if there are both.
+//
+// Only their own children are compared. To search them again at each level of a deep document would
+// take quadratic time, and there's little else that they could have become.
+fn find_giants(before: [Node], after: [Node]) -> (Size, Size)? {
+  (old_at, new_at) = (try find_giant(before), try find_giant(after))
+  if before[old_at].can_become(after[new_at]) { (old_at, new_at) } else { none }
+}
+
+fn find_giant(items: [Node]) -> Size? {
+  total = items.sum(item => item.size)
+  items.find_where(item => 8 * item.size > 7 * total)
+}
+
+// Pairs two items if both are free, and no more items would then have to be moved.
+fn pair_if_in_order(edit origins: [Size?], old_at: Size, new_at: Size) {
+  if origins[new_at] is not none or origins.any(origin => origin == old_at) { return }
+  staying = longest_in_order(origins).count(stays => stays)
+  origins[new_at] = old_at
+  if longest_in_order(origins).count(stays => stays) == staying { origins[new_at] = none }
+}
+
 data Candidate { before: Size, after: Size, shared_bytes: Size }
 
-// Pairs the remaining items by what only they have in common, such as an id.
-fn pair_similar_items(outline: Outline, before: [Node], after: [Node], edit origins: [Size?]) {
+// Pairs the remaining items by what only they have in common, such as an id, at any depth.
+fn pair_similar_items(
+  outline: Outline,
+  before: [Node],
+  after: [Node],
+  giants: (Size, Size)?,
+  edit origins: [Size?],
+) {
   var is_paired = paired_items(origins, before.size)
-  var candidates = find_candidates(outline, before, after, origins, is_paired)
+  var candidates = find_candidates(outline, before, after, giants, origins, is_paired)
   candidates.sort_by_int(candidate => -candidate.shared_bytes)
 
   var weak = List<Size>()
@@ -111,25 +141,30 @@ fn find_candidates(
   outline: Outline,
   before: [Node],
   after: [Node],
+  giants: (Size, Size)?,
   origins: [Size?],
   is_paired: [Bool],
 ) -> List<Candidate> {
   // The owner is none if several items have the part.
-  var owners = Map<(Str, Shape), Size?>()
+  var owners = Map<(Route, Str, Shape), Size?>(), routes = Map<(Route, Text), Route>()
   for at, item in before {
-    if is_paired[at] { continue }
-    for part in outline.children(item) {
-      edit owner = owners.get_or_insert((part.name, part.shape), at)
+    if is_paired[at] or item.value.children().is_empty() { continue }
+    is_giant = giants is some((giant, _)) and giant == at
+    for (route, id) in common_parts(outline, item, edit routes, is_deep: not is_giant) {
+      part = outline.nodes[id]
+      edit owner = owners.get_or_insert((route, part.name, part.shape), at)
       if owner != at { owner = none }
     }
   }
 
   var candidates = List<Candidate>(), shared = Map<Size, Int>()
   for at, item in after {
-    if origins[at] is not none { continue }
+    if origins[at] is not none or item.value.children().is_empty() { continue }
     shared.clear()
-    for part in outline.children(item) {
-      if owners.get((part.name, part.shape)) is some(some(owner)) {
+    is_giant = giants is some((_, giant)) and giant == at
+    for (route, id) in common_parts(outline, item, edit routes, is_deep: not is_giant) {
+      part = outline.nodes[id]
+      if owners.get((route, part.name, part.shape)) is some(some(owner)) {
         shared.get_or_insert(owner, 0) += part.name.size + part.size
       }
     }
@@ -140,6 +175,33 @@ fn find_candidates(
   }
 
   candidates
+}
+
+// A number for the names that lead from an item to a list or an object inside it. It keeps a
+// record's id apart from its author's. The item itself is 0.
+type Route = Size
+
+// Returns the largest values inside an item that both documents have, each with its route. `routes`
+// has the route that another route and one more name make.
+fn common_parts(
+  outline: Outline,
+  item: Node,
+  edit routes: Map<(Route, Text), Route>,
+  is_deep: Bool,
+) -> List<(Route, NodeId)> {
+  var parts = List<(Route, NodeId)>(), pending: List<(Route, Node)> = [(0, item)]
+  while pending.pop() is some((route, container)) {
+    for at, node in outline.children(container) {
+      if outline.is_in_both[node.shape] {
+        parts.push((route, container.first_child + at))
+      } else if is_deep and not node.value.children().is_empty() {
+        unused = routes.size + 1
+        pending.push((routes.get_or_insert((route, node.name), unused), node))
+      }
+    }
+  }
+
+  parts
 }
 
 // Pairs the items that are left by their order in each gap, since editing or replacing an item

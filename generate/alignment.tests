@@ -25,6 +25,19 @@ test "edited items are paired by what only they share" {
   ) == [:removed(0), :kept(1, 0), :kept(2, 1)]
 }
 
+test "a nested id isn't confused with one under another name" {
+  expect aligned(
+    `[{"a":{"id":1,"v":0},"b":{"id":2,"v":0}},{"a":{"id":2,"v":0},"b":{"id":1,"v":0}}]`,
+    `[{"a":{"id":2,"v":5},"b":{"id":1,"v":5}}]`,
+  ) == [:removed(0), :kept(1, 0)]
+}
+
+test "items that are nearly all of their lists are paired, unless that would displace another" {
+  (a, b) = ("[[\"{"a".repeat(60)}\"]]", "[[\"{"b".repeat(60)}\"]]")
+  expect aligned("[{a},1]", "[0,{b},1]") == [:added(0), :kept(0, 1), :kept(1, 2)]
+  expect aligned("[{a},1]", "[1,{b}]") == [:removed(0), :kept(1, 0), :added(1)]
+}
+
 test "an edited item is displaced only if it shares enough to pay for the move" {
   long = "\"{"x".repeat(60)}\""
   expect aligned("[[{long},0],1,2]", "[1,2,[{long},5]]")

@@ -22,8 +22,17 @@ pub data Node {
   size: Size = 0,
 }
 
+// Returns true if both are lists or both are objects, so that one can be edited into the other.
+pub fn Node.can_become(self, other: Node) -> Bool {
+  match (@value, other.value) {
+    (:list(_), :list(_)) | (:object(_), :object(_)) => true
+    else => false
+  }
+}
+
 // The old document's nodes come first, from 0. In each document, shallower nodes come earlier.
-pub data Outline { nodes: List<Node>, new_root: NodeId, shape_count: Size }
+// `is_in_both` says, for each shape, whether both documents have it.
+pub data Outline { nodes: List<Node>, new_root: NodeId, shape_count: Size, is_in_both: List<Bool> }
 
 pub fn Outline.new(before: Value, after: Value) -> Outline {
   var nodes = List<Node>()
@@ -31,7 +40,11 @@ pub fn Outline.new(before: Value, after: Value) -> Outline {
   new_root = nodes.size
   add_nodes(edit nodes, after)
   shape_count = find_shapes(edit nodes)
-  Outline { nodes, new_root, shape_count }
+
+  var is_old = List.filled(shape_count, false), is_in_both = List.filled(shape_count, false)
+  for node in nodes[..new_root] { is_old[node.shape] = true }
+  for node in nodes[new_root..] { is_in_both[node.shape] = is_old[node.shape] }
+  Outline { nodes, new_root, shape_count, is_in_both }
 }
 
 // Returns, for each shape, the part of the old document that has it and the shortest path, among

@@ -11,6 +11,13 @@ test "shapes and sizes agree with the values" (seed: u64) {
     expect (if id < outline.new_root { before.get(path) } else { after.get(path) }) == node.value
     expect node.size == node.value.json().size
     expect node.pointer_size == json.quote(paths.pointer(path)).size
+    others = if id < outline.new_root {
+      outline.nodes[outline.new_root..]
+    } else {
+      outline.nodes[..outline.new_root]
+    }
+
+    expect outline.is_in_both[node.shape] == others.any(twin => twin.value == node.value)
     for other in outline.nodes {
       expect (node.shape == other.shape) == (node.value == other.value)
     }

@@ -130,10 +130,7 @@ fn fate_of(outline: Outline, lessons: Lessons, before: NodeId?, after: NodeId?) 
   new_node = outline.nodes[new_id]
   if old_node.shape == new_node.shape { return :same }
   if lessons.not_edited.has(new_id) { return :written }
-  match (old_node.value, new_node.value) {
-    (:list(_), :list(_)) | (:object(_), :object(_)) => :edited
-    else => :written
-  }
+  if old_node.can_become(new_node) { :edited } else { :written }
 }
 
 fn Plan.add_aligned_children(edit self, outline: Outline, lessons: Lessons, id: SlotId) {
