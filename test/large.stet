@@ -75,6 +75,19 @@ fn link(id: Int, name: Str, cargo: Int) -> Text {
   "\"{id}\":\{\"{name}\":\"{cargo.zero_pad(15)}\",\"n\":1\},\"r{id}\":{record(id, 0)}"
 }
 
+// Each member lists 100 numbers of its own, and the first of them may be -1 instead.
+fn numbered_lists(prefix: Str, is_edited: Bool) -> Text {
+  object(5_000, id => {
+    numbers = list(100, at => "{if is_edited and at == 0 { -1 } else { 100 * id + at }}")
+    "\"{prefix}{id}\":{numbers}"
+  })
+}
+
+fn edited_moves() {
+  before = numbered_lists("old", is_edited: false)
+  check("lists, all renamed and edited", before, numbered_lists("new", is_edited: true), 600_000)
+}
+
 fn nested(opening: Str, bottom: Str, closing: Str) -> Text {
   opening.repeat(9_997) + bottom + closing.repeat(9_997)
 }
@@ -89,5 +102,6 @@ fn deepest_documents() {
 fn main() {
   long_lists()
   wide_objects()
+  edited_moves()
   deepest_documents()
 }

@@ -64,3 +64,50 @@ test "an edited item takes one edit in a shifted list, however deep its id is" (
   after = list(added + count, at => filled_in(form, at, 2))
   expect kinds(sent(before, after, with_tests)) == "add ".repeat(added) + "replace ".repeat(count)
 }
+
+// Returns the numbers from 0 to 49,999, with this one in place of the first.
+fn numbers(first: Int) -> Text { list(50_000, at => "{if at == 0 { first } else { at }}") }
+
+fn with_numbers(form: Str) -> Text { form.replace("N", numbers(0)).replace("E", numbers(-1)) }
+
+test "a list that's renamed and edited is moved" {
+  expect sent(with_numbers(`{"p":N,"v":1}`), with_numbers(`{"q":E,"v":1}`)).size <= 120
+}
+
+test "a list that's edited and gets a new parent is moved" {
+  expect sent(with_numbers(`{"p":N,"v":1}`), with_numbers(`{"v":1,"data":{"p":E}}`)).size <= 200
+}
+
+fn card(id: Int, status: Str, ending: Str = "") -> Text {
+  comments = List.filled_by(200, at => "\"comment {at} on card {id}\"").join(",")
+  "\{\"id\":{id},\"status\":\"{status}\",\"comments\":[{comments}{ending}]\}"
+}
+
+test "a card that's edited and goes to another list is moved" {
+  (second, third) = (card(2, "open"), card(3, "open"))
+  before = "\{\"todo\":[{card(1, "open")},{second}],\"done\":[{third}]\}"
+  after = "\{\"todo\":[{second}],\"done\":[{third},{card(1, "done", `,"closed"`)}]\}"
+  expect sent(before, after).size <= 200
+}
+
+test "a patch with tests carries the old value of what it moves and edits, and not the new one" {
+  before = with_numbers(`{"p":N,"v":1}`)
+  message = sent(before, with_numbers(`{"q":E,"v":1}`), with_tests: true)
+  expect message.size <= 290_000
+
+  held = Value.parse(before.replace(",7,", ",8,"))
+  var document = copy held
+  expect pathpatch.apply_in_place(edit document, Patch.parse(message)) fails pathpatch.Failure {
+    reason: :test_failed,
+    ..,
+  }
+
+  expect document == held
+}
+
+test "a short value that's renamed and edited is still sent" {
+  message =
+    sent(with_numbers(`{"a":{"x":1,"y":2},"p":N}`), with_numbers(`{"b":{"x":1,"y":3},"p":N}`))
+  expect kinds(message) == "remove add "
+  expect message.size == 89
+}
