@@ -111,3 +111,50 @@ test "a short value that's renamed and edited is still sent" {
   expect kinds(message) == "remove add "
   expect message.size == 89
 }
+
+// Returns a long list or object with $ where it's edited. Its numbers start at `base`.
+fn random_cargo(edit rng: Rng, base: Int) -> Text {
+  edited = rng.below(1_000)
+  match rng.below(4) {
+    0 => list(1_000, at => if at == edited { "$" } else { "{base + at}" })
+    1 => list(1_000, at => if at == edited { "$" } else { "{base + rng.below(10)}" })
+    2 => list(
+      200,
+      at => "\{\"id\":{base + at},\"on\":{if at == edited % 200 { "$" } else { "true" }}\}",
+    )
+    else => random_form(edit rng)
+      .replace("#", list(1_000, at => if at == edited { "$" } else { "{base + at}" }))
+  }
+}
+
+// The old and new forms of a spot that a value leaves. Read the other way, it arrives there. The
+// value is at #, and an unrelated one is at %.
+const departures: List<(Text, Text)> = [
+  (`{"a":#}`, `{}`),
+  (`{"a":#,"n":1}`, `{"n":2}`),
+  (`{"a":#}`, `{"a":null}`),
+  (`{"a":#}`, `{"a":%}`),
+  (`{"a":{"b":[1,#]}}`, `{}`),
+  (`[#]`, `[]`),
+  (`[1,#,2]`, `[1,2]`),
+  (`[1,#,2]`, `[1,%,2]`),
+  (`#`, `0`),
+]
+
+test "a value that's edited isn't sent again, wherever it leaves and arrives" (
+  seed: u64,
+  with_tests: Bool,
+) {
+  var rng = random.new(seed)
+  cargo = random_cargo(edit rng, 10_000)
+  (old_value, new_value) = (cargo.replace("$", "1"), cargo.replace("$", "2"))
+  (held, left) = departures[rng.below(departures.size)]
+  (holding, waiting) = departures[rng.below(departures.size)]
+  other = list(30, at => "{-at}")
+  form = if rng.below(2) == 0 { `{"from":F,"to":T}` } else { `[{"to":T},"",{"from":F}]` }
+  before = form.replace("F", held.replace("#", old_value)).replace("T", waiting.replace("%", other))
+  after =
+    form.replace("F", left.replace("%", "[[-1]]")).replace("T", holding.replace("#", new_value))
+  expect sent(before, after, with_tests).size
+    <= if with_tests { old_value.size + 1_000 } else { 600 }
+}
