@@ -18,12 +18,14 @@
 - A test operation compares as the RFC says, with members in any order and numbers by value. A number whose exponent has over 15 digits matches only its own spelling. `==` on values is exact.
 - Tests check only the values that a patch touches, so it may still apply to a document that differs elsewhere. They needn't notice a list that has shifted, a patch that's applied twice, or an object in place of a list. Rule 6 holds even then.
 - In a patch with tests, an insertion into a list has no test, but has `"position":0`, so that it can't overwrite a member if the receiver has an object there.
+- A value that's moved and edited is tested whole before the move, and what's moved inside it isn't tested again. What its edits remove or overwrite is.
 - A value is tested right before it's removed or overwritten. A member that only changes position isn't tested. A patch with tests removes a member before it moves another value there.
 - A patch with tests doesn't copy from a value that it leaves in place, since testing that value is as long as sending it.
 - A `position` past the end of its object fails. In a list, or for the whole document, it's ignored.
 - Moving a member to its own path with no `position` makes it the last member.
 - The whole document can't be removed.
 - If the document is wrapped, or its top level is replaced, a generated patch may copy it into itself (`"from":""`), patch the copy, and move that to the top. The receiver briefly holds it up to three times, and so does the undo patch. A patch with tests doesn't do this, nor does one for a document at the limit on nesting, so those may send its parts again.
+- A value that leaves and is edited is copied, and not moved, if its old place is overwritten or its parent is dropped.
 - When values trade places, or one is wrapped where it stands, a generated patch briefly keeps a copy at the end of the document's top level, under a free name such as "_0".
 - A document may be nested 9,998 deep, so that a patch that carries it is within the JSON reader's 10,000. An operation that would go past that fails with `too_deep`, even if a later one would come back.
 - A program can build a deeper value by hand. An operation that takes out its deep part fails with `too_deep` too, since the undo would be refused, and `diff` panics if it needs such an operation.

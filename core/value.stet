@@ -12,7 +12,7 @@ import ./paths
 pub const max_reader_depth = 10_000
 
 // A patch wraps each value in a list and an object, and still has to be readable.
-const max_document_depth = max_reader_depth - 2
+pub const max_document_depth = max_reader_depth - 2
 
 // A JSON value. It keeps the order of members and the spelling of numbers, and `==` compares both.
 pub type Value =

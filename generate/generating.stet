@@ -1,16 +1,15 @@
 // Generates a patch by planning it, measuring it, and planning again without the choices that
-// turned out longer than sending the value whole.
+// turned out longer than sending the value whole. If the first plan sends values that are like ones
+// that it drops, that's done over with those relocated: moved or copied, and then edited.
 
 import ../core/patch { Patch }
 import ../core/value { Value }
-import ./outline { NodeId, Outline }
-import ./plan { Lessons, Plan }
+import ./costs { remove_cost, replace_cost }
+import ./outline { Outline }
+import ./plan { Lessons, Plan, Slot }
+import ./relocating
 import ./script { Script }
 import ./sources { empty_fetch_cost }
-
-const empty_replace_cost = `{"op":"replace","path":,"value":},`.size
-const empty_remove_cost = `{"op":"remove","path":},`.size
-const empty_test_cost = `{"op":"test","path":,"value":},`.size
 
 // About what a staged copy adds to each of its two operations.
 const spare_cost = `"/_00","position":0`.size
@@ -24,22 +23,26 @@ const first_margin = 16
 
 pub fn generate(before: Value, after: Value, with_tests: Bool) -> Patch {
   outline = Outline.new(before, after)
-  direct = settle(outline, with_tests)
+  (direct, has_likenesses) = shortest(outline, with_tests)
 
   // A detour ends by overwriting the whole document, and a test of that would carry both versions.
-  if with_tests or not could_reuse_more(outline, direct) { return direct }
+  if with_tests or not could_reuse_more(outline, direct, has_likenesses) { return direct }
   indirect = detour(before, after) else return direct
-  if indirect.json().size < direct.json().size { indirect } else { direct }
+  shorter(direct, indirect)
+}
+
+fn shorter(take usual: Patch, take other: Patch) -> Patch {
+  if other.json().size < usual.json().size { other } else { usual }
 }
 
 // A plan never copies the whole old document, nor any part of it once the top level is replaced.
 // Returns true if this patch may be longer for that.
-fn could_reuse_more(outline: Outline, direct: Patch) -> Bool {
+fn could_reuse_more(outline: Outline, direct: Patch, has_likenesses: Bool) -> Bool {
   whole = outline.nodes[0]
   if whole.size <= 2 * empty_fetch_cost { return false }
   if outline.nodes[outline.new_root + 1..].any(node => node.shape == whole.shape) { return true }
-  direct.operations is [:replace([], _), ..]
-    and savings_by_copying(outline, margin: 0).any(saving => saving > 0)
+  direct.operations is [:replace([], _), ..] | [:copy(_, [], _), _, ..]
+    and (has_likenesses or savings_by_copying(outline, margin: 0).any(saving => saving > 0))
 }
 
 // Returns a patch that copies the document into itself, patches the copy as it would any other
@@ -53,7 +56,7 @@ fn detour(before: Value, after: Value) -> Patch? {
   step: Text = if before is :list(_) { "0" } else { "_0" }
   (old_top, new_top) = (wrapped(before, step, like: before), wrapped(after, step, like: before))
 
-  var patch = settle(Outline.new(old_top, new_top), with_tests: false)
+  var patch = shortest(Outline.new(old_top, new_top), with_tests: false).0
   patch.operations.insert(0, :copy([], [step], none))
   patch.operations.push(:move([step], [], none))
   patch
@@ -64,20 +67,36 @@ fn wrapped(take only: Value, step: Str, like: Value) -> Value {
   Value.of_members([step], [only]) else panic("one name isn't repeated")
 }
 
-fn settle(outline: Outline, with_tests: Bool) -> Patch {
-  room = replace_cost(outline, outline.new_root)
-    + if with_tests { test_cost(outline, 0, outline.new_root) } else { 0 }
-  var lessons = Lessons {}, savings = savings_by_copying(outline, margin: 0), round = 0
+// Returns the patch, and whether any relocations were tried. Each of those is measured, but they
+// also affect each other and the rest, so the patch without them is kept unless it's longer.
+fn shortest(outline: Outline, with_tests: Bool) -> (Patch, Bool) {
+  (plain, proposed) = settle(outline, Lessons {}, with_tests)
+  lessons = proposed else return (plain, false)
+  (shorter(plain, settle(outline, lessons, with_tests).0), true)
+}
+
+// Returns the patch that these lessons lead to. If they have no relocations, it may also return
+// lessons that do.
+fn settle(outline: Outline, take lessons: Lessons, with_tests: Bool) -> (Patch, Lessons?) {
+  room = replace_cost(outline, 0, outline.new_root, with_tests)
+  is_plain = lessons.relocations.is_empty()
+  var savings = savings_by_copying(outline, margin: 0), round = 0, proposed: Lessons? = none
   loop {
     round += 1
     draft = Plan.new(outline, lessons, with_tests)
     written = script.write(outline, draft, room)
-    if not learn(edit lessons, outline, savings, draft, written, written.costs) {
+    var costs = copy written.costs
+    has_learned = learn(edit lessons, outline, savings, draft, written, edit costs)
+    if is_plain and round == 1 {
+      proposed = relocating.propose(outline, draft, written, lessons, costs)
+    }
+
+    if not has_learned {
       if written.room < 0 {
         panic("an accepted plan is no longer than replacing the document")
       }
 
-      return Patch { operations: written.operations }
+      return (Patch { operations: written.operations }, proposed)
     }
 
     // What a new margin will upset is ruled out now. If the next round had to find that, it would
@@ -86,7 +105,12 @@ fn settle(outline: Outline, with_tests: Bool) -> Patch {
       lessons.margin = max(first_margin, 2 * lessons.margin)
       savings = savings_by_copying(outline, lessons.margin)
       costs = costs_if_spoiled(outline, draft, written.costs, lessons.margin)
-      _ = learn(edit lessons, outline, savings, draft, written, costs)
+      _ = learn(edit lessons, outline, savings, draft, written, edit costs)
+
+      // Dropping a relocation lets those inside it be tried, which could take a round for each
+      // level.
+      in_use = Set.of(draft.slots.filter_map(slot => slot.original.map(_ => slot.new_id())))
+      lessons.relocations.retain((id, _) => in_use.has(id))
     }
   }
 }
@@ -101,54 +125,75 @@ fn costs_if_spoiled(
   for id, slot in draft.slots {
     if slot.fate is :fetched(_) { costs[id] += margin }
     if slot.fate is :fetched(:removed_slot(source)) {
-      costs[source] += empty_remove_cost + outline.nodes[draft.slots[source].old_id()].pointer_size
+      costs[source] += remove_cost(outline, draft.slots[source].old_id())
     }
   }
 
   costs
 }
 
-// Rules out each choice that's longer than its alternative, and returns true if there was one.
+// Rules out each choice that's longer than its alternative, and returns true if there was one. Each
+// slot's cost becomes what it should take from now on, with all that's inside it.
 fn learn(
   edit lessons: Lessons,
   outline: Outline,
   savings: [Int],
   draft: Plan,
   written: Script,
-  take costs: List<Int>,
+  edit costs: [Int],
 ) -> Bool {
   var has_learned = false
   for id in reverse draft.order {
     slot = draft.slots[id]
+    var is_unmeasured = false
     if slot.fate is :edited {
-      var cost = replace_cost(outline, slot.new_id())
-      if draft.with_tests { cost += test_cost(outline, slot.old_id(), slot.new_id()) }
+      var cost = replace_cost(outline, slot.old_id(), slot.new_id(), draft.with_tests)
       if written.written_costs.get(id) is some(resent) { cost = min(cost, resent) }
       if not draft.with_tests { cost -= savings[slot.new_id() - outline.new_root] }
       if cost < costs[id] {
         costs[id] = cost
-        _ = lessons.not_edited.add(slot.new_id())
+        _ = lessons.not_edited.add((slot.old_id(), slot.new_id()))
         has_learned = true
+
+        // The same edits would be too long after a move.
+        if lessons.relocations.get(slot.new_id()) is some(relocation)
+            and slot.starts_as(outline, relocation.old_id) {
+          _ = lessons.relocations.swap_remove(slot.new_id())
+        }
+
+        is_unmeasured = lessons.relocations.has(slot.new_id())
       }
+    } else if is_failed_relocation(lessons, slot, costs[id], written.written_costs.get(id)) {
+      costs[id] = written.written_costs.get(id) else costs[id]
+      _ = lessons.relocations.swap_remove(slot.new_id())
+      has_learned = true
+      is_unmeasured = true
     } else if slot.fate is :fetched(_) and written.written_costs[id] < costs[id] {
       costs[id] = written.written_costs[id]
       _ = lessons.not_fetched.add(slot.new_id())
       has_learned = true
     }
 
+    // The next round may relocate this value or its parts. While rounds are free, that's waited for
+    // before its cost can count against what's around it.
+    if is_unmeasured and lessons.margin == 0 { costs[id] = 0 }
     if slot.parent is some(parent) { costs[parent] += costs[id] }
   }
 
   has_learned
 }
 
-fn replace_cost(outline: Outline, id: NodeId) -> Int {
-  empty_replace_cost + outline.nodes[id].pointer_size + outline.nodes[id].size
-}
+// Returns true if a relocation is no shorter than its rival, or kept a slot from being edited and
+// then found no source.
+fn is_failed_relocation(lessons: Lessons, slot: Slot, cost: Int, written_cost: Int?) -> Bool {
+  relocation = lessons.relocations.get(slot.after else return false) else return false
+  if slot.original is not none and written_cost is some(whole) {
+    return whole - cost <= max(relocation.rival_saving, 0)
+  }
 
-// An old value is tested at the path of the new one that replaces it.
-fn test_cost(outline: Outline, old_id: NodeId, new_id: NodeId) -> Int {
-  empty_test_cost + outline.nodes[new_id].pointer_size + outline.nodes[old_id].size
+  slot.fate is :written
+    and slot.before is some(old_id)
+    and lessons.relocates_over(old_id, slot.new_id())
 }
 
 // For each new node, a cautious guess at how much shorter replacing it gets by copying it, or its

@@ -108,7 +108,7 @@ test "a value isn't copied if its path is longer" {
 test "a value is copied before it's overwritten, edited or removed with its parent" {
   expect changes(`{"new":#a,"old":#b}`, `{"new":#c,"old":#a}`) == "copy /new /old; replace /new #c"
   expect changes(`{"a":[#a,1]}`, `{"a":[#a,2],"b":[#a,1]}`) == "copy /a /b; replace /a/1 2"
-  expect changes(`{"a":[#a,1]}`, `{"b":[#a,2]}`) == "add /b [2]; copy /a/0 /b/0; remove /a"
+  expect changes(`{"a":{"c":#a}}`, `{"b":[#a,2]}`) == "add /b [2]; copy /a/c /b/0; remove /a"
   expect changes(`{"a":[#a]}`, `[#a]`) == "copy /a "
 }
 
@@ -124,6 +124,25 @@ test "a wrapped or unwrapped value is copied, and not edited part by part" {
   expect changes("[[{numbers}]]", "[{numbers}]") == "copy /0 "
   expect changes("\{\"a\":[{numbers}]\}", "\{\"a\":[[{numbers}]]\}")
     == "copy /a /_0; replace /a []; move /_0 /a/0"
+}
+
+test "a value that's edited as it changes place is moved, or copied if its place is overwritten" {
+  expect changes(`{"a":[#a,1]}`, `{"b":[#a,2]}`) == "move /a /b; replace /b/1 2"
+  expect changes(`{"a":{"x":[#a,#b,1]}}`, `{"b":{"y":[#a,#b,2]}}`)
+    == "move /a /b; move /b/x /b/y; replace /b/y/2 2"
+  expect changes(`{"a":[#a,1],"b":0}`, `{"a":0,"b":[#a,2]}`)
+    == "copy /a /b; replace /a 0; replace /b/1 2"
+  expect changes(`{"a":[#a,1]}`, `[#a,2]`) == "copy /a ; replace /1 2"
+}
+
+test "a value isn't moved and edited if sending it around a copy is shorter" {
+  expect changes(`{"a":[#a,#b,1,2,3,4,5]}`, `{"b":[#a,#b,6,7,8,9,0]}`)
+    == "add /b [6,7,8,9,0]; copy /a/0 /b/0; copy /a/1 /b/1; remove /a"
+}
+
+test "a value that was moved and edited is complete before it's copied" {
+  expect changes(`{"a":[#a,#b,#c,#d]}`, `{"b":[#a,#b,#c],"c":[#a,#b,#c],"d":#d}`)
+    == "copy /a/3 /d; move /a /b @0; remove /b/3; copy /b /c @1"
 }
 
 test "a document that's wrapped, or changes type, isn't sent again" {
@@ -152,6 +171,11 @@ test "a test comes right before what destroys or moves its value" {
   expect tested_changes(`[[#a,0],#b,#c]`, `[#b,#c,[#a,1]]`)
     == "test /0 [#a,0]; move /0 /2 @0; test /2/1 0; replace /2/1 1"
   expect tested_changes(`{"a":#a,"b":1,"c":2}`, `{"b":1,"c":2,"a":#a}`) == "move /a /a @2"
+}
+
+test "a value that's moved and edited is tested whole just once" {
+  expect tested_changes(`{"a":{"x":[#a,#b,#c,1]}}`, `{"b":{"y":[#a,#b,#c,2]}}`)
+    == `test /a {"x":[#a,#b,#c,1]}; move /a /b @0; move /b/x /b/y @0; test /b/y/3 1; replace /b/y/3 2`
 }
 
 test "a tested patch never overwrites by a move or an insertion" {

@@ -18,11 +18,17 @@ pub type Fate =
 //
 // A container has a row of places, which is in order for both its old and its new children. So a
 // child's index, at any point in the patch, is the number of filled places before its own.
+//
+// A fetched slot is relocated if it has an `original`, an old value that's only like its new one.
+// That's what it fetches, and its children have slots as an edited one's do. For those and all
+// below them, `inside` is the nearest relocated slot.
 pub data Slot {
   parent: SlotId?,
   before: NodeId?,
   after: NodeId?,
   fate: Fate,
+  original: NodeId? = none,
+  inside: SlotId? = none,
   old_place: Size = 0,
   new_place: Size = 0,
   first_child: SlotId = 0,
@@ -39,12 +45,33 @@ pub fn Slot.is_displaced(self) -> Bool { @old_place != @new_place }
 // Returns true if the slot's old value doesn't survive there.
 pub fn Slot.loses_old_value(self) -> Bool { @before is not none and @fate is not :same | :edited }
 
-// The choices that earlier plans showed to be too long, by new node. A value that's shorter than
-// `margin` isn't fetched either.
+// Returns true if the slot's old value is equal to this one.
+pub fn Slot.starts_as(self, outline: Outline, old_id: NodeId) -> Bool {
+  @before is some(own) and outline.nodes[own].shape == outline.nodes[old_id].shape
+}
+
+// A proposal to make a new value by fetching a similar old one and editing it. `instead_of` is the
+// old value in its place, if that would otherwise be edited. To be kept, it has to save more than
+// `rival_saving` bytes on sending the value whole.
+pub data Relocation { old_id: NodeId, instead_of: NodeId?, rival_saving: Int }
+
+// The choices that earlier plans showed to be too long: edits by old and new node, and fetches by
+// new node. A value that's shorter than `margin` isn't fetched either. `relocations` has those that
+// no plan has yet shown to be too long.
 pub data Lessons {
-  not_edited: Set<NodeId> = Set(),
+  not_edited: Set<(NodeId, NodeId)> = Set(),
   not_fetched: Set<NodeId> = Set(),
   margin: Size = 0,
+  relocations: Map<NodeId, Relocation> = Map(),
+}
+
+pub fn Lessons.rules_out_editing(self, slot: Slot) -> Bool {
+  slot.fate is :edited and @not_edited.has((slot.old_id(), slot.new_id()))
+}
+
+// Returns true if a new value is to be relocated, rather than made by editing this old one.
+pub fn Lessons.relocates_over(self, old_id: NodeId, new_id: NodeId) -> Bool {
+  @relocations.get(new_id) is some(relocation) and relocation.instead_of == old_id
 }
 
 // Slot 0 is the whole document, and a parent comes before its children. `order` lists the slots
@@ -53,11 +80,7 @@ pub data Plan { slots: List<Slot>, order: List<SlotId> = [], with_tests: Bool }
 
 pub fn Plan.new(outline: Outline, lessons: Lessons, with_tests: Bool) -> Plan {
   var plan = Plan { slots: [new_slot(outline, lessons, none, 0, outline.new_root)], with_tests }
-  var id = 0
-  while id < plan.slots.size {
-    if plan.slots[id].fate is :edited { plan.add_aligned_children(outline, lessons, id) }
-    id += 1
-  }
+  if plan.slots[0].fate is :edited { plan.add_edits(outline, lessons, 0) }
 
   var sources = Sources.new(outline, plan.slots, with_tests), pending: List<SlotId> = [0]
   while pending.pop() is some(next) {
@@ -93,6 +116,18 @@ fn Plan.choose_arrival(
   }
 
   sources.add_written(node.shape, id)
+  if node.size >= lessons.margin
+      and lessons.relocations.get(new_id) is some(relocation)
+      and sources.claim_old(outline, @slots, id, outline.nodes[relocation.old_id].shape)
+        is some(source) {
+    @slots[id].fate = :fetched(source)
+    @slots[id].original = relocation.old_id
+    first_edit = @slots.size
+    @add_edits(outline, lessons, id)
+    sources.add_removed(outline, @slots, first_edit)
+    return
+  }
+
   if node.size <= empty_fetch_cost { return }
   count = outline.children(node).size
   @slots[id] = Slot {
@@ -108,6 +143,7 @@ fn Plan.choose_arrival(
       before: none,
       after: node.first_child + at,
       fate: :included,
+      inside: @slots[id].inside,
       old_place: at,
       new_place: at,
     })
@@ -126,15 +162,27 @@ fn new_slot(
 
 fn fate_of(outline: Outline, lessons: Lessons, before: NodeId?, after: NodeId?) -> Fate {
   new_id = after else return :removed
-  old_node = outline.nodes[before else return :written]
+  old_id = before else return :written
+  old_node = outline.nodes[old_id]
   new_node = outline.nodes[new_id]
   if old_node.shape == new_node.shape { return :same }
-  if lessons.not_edited.has(new_id) { return :written }
-  if old_node.can_become(new_node) { :edited } else { :written }
+  is_ruled_out = lessons.not_edited.has((old_id, new_id)) or lessons.relocates_over(old_id, new_id)
+  if old_node.can_become(new_node) and not is_ruled_out { :edited } else { :written }
+}
+
+// Gives slots to the children of an edited or relocated slot, and so on for each that's edited.
+fn Plan.add_edits(edit self, outline: Outline, lessons: Lessons, top: SlotId) {
+  var id = @slots.size
+  @add_aligned_children(outline, lessons, top)
+  while id < @slots.size {
+    if @slots[id].fate is :edited { @add_aligned_children(outline, lessons, id) }
+    id += 1
+  }
 }
 
 fn Plan.add_aligned_children(edit self, outline: Outline, lessons: Lessons, id: SlotId) {
-  old_node = outline.nodes[@slots[id].old_id()]
+  old_node = outline.nodes[@slots[id].original else @slots[id].old_id()]
+  inside: SlotId? = if @slots[id].original is none { @slots[id].inside } else { id }
   new_node = outline.nodes[@slots[id].new_id()]
   rows = alignment.align(outline, old_node, new_node)
   var vacated_places = Map<Size, Size>()
@@ -160,6 +208,7 @@ fn Plan.add_aligned_children(edit self, outline: Outline, lessons: Lessons, id: 
     old_place = if row is :displaced(at, _) { vacated_places[at] } else { place }
     @slots.push(Slot {
       ..new_slot(outline, lessons, id, before, after),
+      inside,
       old_place,
       new_place: place,
     })

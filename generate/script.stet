@@ -35,6 +35,9 @@ type Writer {
   // The slots that need no visit: those that a move empties, and those that were filled early.
   settled: Set<SlotId> = Set(),
 
+  // The slots whose old values are inside one that's tested whole.
+  covered: Set<SlotId> = Set(),
+
   // The displaced slots whose old values have been removed.
   emptied: Set<SlotId> = Set(),
 
@@ -82,16 +85,16 @@ fn Writer.emit(edit self, payer: SlotId, take operation: Operation) {
 }
 
 // Tests each item that's kept but moved, before anything inside it changes. A member that only
-// changes position needs no test, since it keeps its path.
+// changes position needs no test, since it keeps its path. A relocated value is tested at its
+// source.
 fn Writer.test_displaced_items(edit self) {
-  var covered = Set<SlotId>()
   for id in @plan.order {
     slot = @plan.slots[id]
-    if slot.parent is some(parent) and covered.has(parent) {
-      _ = covered.add(id)
+    if slot.inside is not none or (slot.parent is some(parent) and @covered.has(parent)) {
+      _ = @covered.add(id)
     } else if slot.is_displaced() and @layout.is_item(id) and not slot.loses_old_value() {
       @test_old_value(id, @layout.path(id))
-      _ = covered.add(id)
+      _ = @covered.add(id)
     }
   }
 }
@@ -122,7 +125,7 @@ fn Writer.visit(edit self, id: SlotId) {
 fn Writer.copy_old(edit self, old_id: NodeId, holder: SlotId, id: SlotId) {
   // A part of a written value has nowhere to go until that value is there.
   outer = @outermost_written(id)
-  if not @settled.has(outer) and not @would_disturb_source(outer) {
+  if not @settled.has(outer) and @can_fill_early(outer) {
     @make_way(outer)
     if outer != id {
       @write_value(outer)
@@ -133,7 +136,7 @@ fn Writer.copy_old(edit self, old_id: NodeId, holder: SlotId, id: SlotId) {
   @readers[holder] -= 1
   source = @layout.path(holder) + @outline.steps(@plan.slots[holder].old_id(), old_id)
   is_ready = if outer == id {
-    not (@would_disturb_source(id) or @must_make_way(id))
+    @can_fill_early(id) and not @must_make_way(id)
   } else {
     @settled.has(outer)
   }
@@ -152,7 +155,7 @@ fn Writer.copy_old(edit self, old_id: NodeId, holder: SlotId, id: SlotId) {
 
 // Returns true if the slot is a part of a written value.
 fn Writer.is_part(self, id: SlotId) -> Bool {
-  @plan.slots[id].parent is some(parent) and @plan.slots[parent].fate is not :edited
+  @plan.slots[id].parent is some(parent) and @plan.slots[parent].fate is :written | :included
 }
 
 // Returns the written slot that this one is a part of, or else the slot itself.
@@ -162,10 +165,13 @@ fn Writer.outermost_written(self, id: SlotId) -> SlotId {
   at
 }
 
-fn Writer.would_disturb_source(self, id: SlotId) -> Bool {
+// Returns false if the slot is inside a value that hasn't arrived, or one that's still to be copied
+// from.
+fn Writer.can_fill_early(self, id: SlotId) -> Bool {
+  if @plan.slots[id].inside is some(relocated) and not @settled.has(relocated) { return false }
   var at = id
-  while (@readers.get(at) else 0) == 0 { at = @plan.slots[at].parent else return false }
-  true
+  while (@readers.get(at) else 0) == 0 { at = @plan.slots[at].parent else return true }
+  false
 }
 
 // Returns a name that no member at the top of either document has, nor any other spare slot.
@@ -282,7 +288,7 @@ fn Writer.move_from(edit self, source: SlotId, id: SlotId) {
   // overwrite. A tested patch removes that value first.
   is_cleared = @plan.with_tests and @is_overwritten(id)
   if is_cleared { @remove(id, payer: id) }
-  if not @staged.has(id) { @test_old_value(source, source_path) }
+  if not (@staged.has(id) or @covered.has(source)) { @test_old_value(source, source_path) }
   @layout.vacate(source)
   position = if is_cleared { @new_position(id) } else { @stated_position(id) }
   @fetch(id, :move(source_path, destination, position))

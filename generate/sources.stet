@@ -12,7 +12,8 @@ pub type Source = removed_slot(SlotId) | old_node(id: NodeId, holder: SlotId) | 
 pub type Sources {
   // The slots that no move has claimed yet, last first. A value that's no longer than its own path
   // is filed under its container, and is only moved within that: from further off, the move would
-  // be longer than the value.
+  // be longer than the value. One that's inside a relocated slot is only moved within that slot,
+  // which then has its new value in time to be copied.
   removed: Map<(Shape, SlotId?), List<SlotId>> = Map(),
 
   // For each old node, its slot, or else the slot that it's inside.
@@ -29,17 +30,22 @@ pub fn Sources.new(outline: Outline, slots: [Slot], with_tests: Bool) -> Sources
   // A source that isn't tested anyway would need a test, which is as long as the value.
   originals = outline.old_twins(id => not with_tests or slots[holders[id]].loses_old_value())
   var sources = Sources { holders, originals }
-  for id, slot in reverse slots {
-    if slot.fate is not :removed { continue }
-    node = outline.nodes[slot.old_id()]
-    container: SlotId? = if node.size <= node.pointer_size { slot.parent } else { none }
-    sources.removed.get_or_insert((node.shape, container), []).push(id)
-  }
-
+  sources.add_removed(outline, slots, 0)
   sources
 }
 
-fn find_holders(outline: Outline, slots: [Slot]) -> List<SlotId> {
+// Offers each removed slot, from `start` on, to be moved.
+pub fn Sources.add_removed(edit self, outline: Outline, slots: [Slot], start: SlotId) {
+  for id in reverse start..slots.size {
+    slot = slots[id]
+    if slot.fate is not :removed { continue }
+    node = outline.nodes[slot.old_id()]
+    container = if node.size <= node.pointer_size { slot.parent } else { slot.inside }
+    @removed.get_or_insert((node.shape, container), []).push(id)
+  }
+}
+
+pub fn find_holders(outline: Outline, slots: [Slot]) -> List<SlotId> {
   // A slot comes after its parent, and so does a node, so the innermost holder has the highest id.
   var holders = List.filled(outline.new_root, SlotId(0))
   for id, slot in slots {
@@ -60,32 +66,46 @@ pub fn Sources.add_written(edit self, shape: Shape, id: SlotId) {
 
 // Returns a source for a slot's new value, if there's one that's likely to be shorter than it.
 pub fn Sources.claim_one(edit self, outline: Outline, slots: [Slot], id: SlotId) -> Source? {
+  shape = outline.nodes[slots[id].new_id()].shape
+  if @claim_old(outline, slots, id, shape) is some(source) { return source }
+  earlier = try @written.get(shape)
+  if outline.nodes[slots[earlier].new_id()].pointer_size < saving(outline, slots[id]) {
+    :earlier_slot(earlier)
+  } else {
+    none
+  }
+}
+
+// Returns a source in the old document that has this shape, if it's likely to pay for the slot.
+pub fn Sources.claim_old(
+  edit self,
+  outline: Outline,
+  slots: [Slot],
+  id: SlotId,
+  shape: Shape,
+) -> Source? {
   slot = slots[id]
-  node = outline.nodes[slot.new_id()]
-
-  // This is the longest source path that would pay. Fetching a part of a written value takes an
-  // operation that otherwise wouldn't be there.
-  saving = node.size - if slot.fate is :included { empty_fetch_cost + node.pointer_size } else { 0 }
-  if saving <= 0 { return none }
-
-  for container in [slot.parent, none] {
-    if edit @removed.get((node.shape, container)) is some(unclaimed)
+  if saving(outline, slot) <= 0 { return none }
+  for container in [slot.parent, slot.inside, none] {
+    if edit @removed.get((shape, container)) is some(unclaimed)
         and unclaimed.pop() is some(source) {
       return :removed_slot(source)
     }
   }
 
   // If the whole document is overwritten, nothing old is left for its parts to be copied from.
-  if (id == 0 or slots[0].fate is :edited)
-      and @originals[node.shape] is some(twin)
-      and outline.nodes[twin].pointer_size < saving {
-    return :old_node(twin, @holders[twin])
-  }
-
-  earlier = try @written.get(node.shape)
-  if outline.nodes[slots[earlier].new_id()].pointer_size < saving {
-    :earlier_slot(earlier)
+  if id != 0 and slots[0].fate is not :edited { return none }
+  twin = try @originals[shape]
+  if outline.nodes[twin].pointer_size < saving(outline, slot) {
+    :old_node(twin, @holders[twin])
   } else {
     none
   }
+}
+
+// Returns the longest source path that would pay. Fetching a part of a written value takes an
+// operation that otherwise wouldn't be there.
+fn saving(outline: Outline, slot: Slot) -> Int {
+  node = outline.nodes[slot.new_id()]
+  node.size - if slot.fate is :included { empty_fetch_cost + node.pointer_size } else { 0 }
 }

@@ -77,6 +77,15 @@ test "a document is only patched in a copy of itself if that's within the limit"
   expect (operations[0] is :copy([], _, _)) == (max(old_depth, new_depth) < limit)
 }
 
+test "a value isn't moved and edited if it would pass the limit before its edits" {
+  extra = each(0, 1)
+  long = "\"{"x".repeat(30_000)}\""
+  before = Value.parse("\{\"a\":[{long},{nested(limit - 3 + extra).json()}],\"b\":[]\}")
+  operations = pathpatch.diff(before, Value.parse("\{\"b\":[[{long}]]\}")).operations
+  expect outcome(before, operations) == "applied"
+  expect (operations[0] is :move(["a"], _, _)) == (extra == 0)
+}
+
 // Such a document can't be parsed, but a program can build one.
 test "a part that's already too deep isn't taken out, since it couldn't be put back" {
   document = Value.list([nested(limit), :null])

@@ -8,8 +8,8 @@ import ./samples
 
 // A subtree, with the value that it started as, and the bytes of the operations inside it.
 //
-// If it was moved, `fare` is what that took, less what it would take to drop it and send a value of
-// no length.
+// If it was moved or copied, `fare` is what that took, less what it would take to send a value of
+// no length and drop any original.
 type Part {
   start: Value,
   is_old: Bool,
@@ -18,6 +18,7 @@ type Part {
   cost: Int = 0,
   is_tested: Bool = false,
   fare: Int? = none,
+  copy_cost: Int? = none,
 }
 
 fn Part.new(start: Value, is_old: Bool) -> Part {
@@ -103,6 +104,9 @@ fn replayed(before: Value, patch: Patch, with_tests: Bool) -> Part {
         var part = moved else panic("it was lifted")
         var dropping_cost = cost_of(:remove(source))
         if with_tests and not part.is_tested { dropping_cost += cost_of(:test(source, part.start)) }
+
+        // A copy that waited in a spare place is no original, and was paid for too.
+        if part.copy_cost is some(cost) { dropping_cost = -cost }
         lifted = pathpatch.apply(document, Patch { operations: [:remove(source)] }).document
 
         // A move to the top only ends a patch that worked in a copy of the whole document.
@@ -112,11 +116,17 @@ fn replayed(before: Value, patch: Patch, with_tests: Bool) -> Part {
 
         top.put(path, part, is_add: true)
       }
-      :copy(source, path, _) => {
+      :copy(source, path, position) => {
         copied = document.get(source) else panic("the source is there")
 
-        // A copy of the whole document stands in for it, and is held to the same rule.
-        top.put(path, Part(copied, is_old: source.is_empty()), is_add: true)
+        // A copy may be edited as its original could. One of the whole document stands in for it.
+        var part = Part(copied, is_old: true)
+        if not source.is_empty() {
+          part.copy_cost = cost_of(operation)
+          part.fare = cost_of(operation) - sending_cost(document, path, position)
+        }
+
+        top.put(path, part, is_add: true)
       }
       :test(path, _) => top.mark_tested(path)
     }
@@ -179,12 +189,18 @@ test "an item that shifts is replaced as soon as that's a byte shorter" {
 
 test "a value that changes place is sent whole as soon as that's a byte shorter" {
   with_tests = each(false, true)
-  (old_form, new_form) =
-    each(("[#,$,$]", "[$,$,#]"), (`{"a":#,"y":$,"z":$}`, `{"y":$,"z":$,"a":#}`))
+  (old_form, new_form) = each(
+    (`{"a":#,"z":$}`, `{"z":$,"b":#}`),
+    (`{"a":[#,$],"b":[$]}`, `{"a":[$],"b":[$,#]}`),
+    ("[#,$,$]", "[$,$,#]"),
+    (`{"a":#,"y":$,"z":$}`, `{"y":$,"z":$,"a":#}`),
+  )
   var has_moved = false, has_sent = false
   for length in 0..300 {
-    before = filled_in(old_form, "[1,\"{"x".repeat(length)}\",2,3]")
-    after = filled_in(new_form, "[4,\"{"x".repeat(length)}\",5,6]")
+    // One long string could be copied into the new value, which would be shorter than a move.
+    filler = "{"\"seven\",".repeat(length / 8)}\"{"x".repeat(length % 8)}\""
+    before = filled_in(old_form, "[1,{filler},2,3]")
+    after = filled_in(new_form, "[4,{filler},5,6]")
     patch = pathpatch.diff(before, after, with_tests)
     expect_no_long_edits(replayed(before, patch, with_tests), after, [], with_tests)
     if patch.json().contains(`"move"`) { has_moved = true } else { has_sent = true }

@@ -1,0 +1,119 @@
+// Proposes the values that might be fetched from a similar old one, and then edited.
+
+import ../core/value { max_document_depth }
+import ./costs { replace_cost }
+import ./likeness
+import ./outline { NodeId, Outline }
+import ./plan { Lessons, Plan, Relocation }
+import ./script { Script }
+import ./sources
+
+// Returns the lessons for another try at the patch, or none if there's nothing to relocate.
+//
+// `draft` is the first plan, which edits all that it can. `lessons` are what it taught, and `costs`
+// are what each slot takes after those, with all that's inside it.
+pub fn propose(
+  outline: Outline,
+  draft: Plan,
+  written: Script,
+  lessons: Lessons,
+  costs: [Int],
+) -> Lessons? {
+  alike = likeness.find(outline, changed_nodes(outline, draft))
+  if alike.is_empty() { return none }
+  holders = sources.find_holders(outline, draft.slots)
+  (depths, heights) = depths_and_heights(outline)
+  savings = rival_savings(outline, draft, written, costs)
+
+  var next = Lessons {}, has_relocation = List.filled(draft.slots.size, false)
+  for id in reverse draft.order {
+    slot = draft.slots[id]
+    new_id = slot.after else continue
+    if slot.fate is :edited | :written | :included and alike.get(new_id) is some(old_id) {
+      holder = draft.slots[holders[old_id]]
+      has_left = holder.loses_old_value() or lessons.rules_out_editing(holder)
+
+      // The old value arrives before its edits, so it has to be within the limit on nesting too.
+      fits = depths[new_id] + heights[old_id] <= max_document_depth
+      node = outline.nodes[new_id]
+      if old_id != 0
+          and has_left
+          and fits
+          and node.size > node.pointer_size
+          and not slot.starts_as(outline, old_id) {
+        instead_of: NodeId? = if slot.fate is :edited { slot.before } else { none }
+        next.relocations[new_id] = Relocation { old_id, instead_of, rival_saving: savings[id] }
+        has_relocation[id] = true
+      }
+    }
+
+    // What's around a relocation may be worth editing after all.
+    if has_relocation[id] {
+      if slot.parent is some(parent) { has_relocation[parent] = true }
+    } else if lessons.rules_out_editing(slot) {
+      _ = next.not_edited.add((slot.old_id(), new_id))
+    }
+  }
+
+  if next.relocations.is_empty() { none } else { next }
+}
+
+// Marks the old values that don't stay as they are, and the new ones that aren't there already. The
+// parts of a value that's fetched are left out.
+fn changed_nodes(outline: Outline, draft: Plan) -> List<Bool> {
+  var is_changed = List.filled(outline.nodes.size, false), is_all_changed = copy is_changed
+  for slot in draft.slots {
+    if slot.fate is :same { continue }
+    if slot.before is some(old_id) {
+      is_changed[old_id] = true
+      is_all_changed[old_id] = slot.loses_old_value()
+    }
+
+    if slot.after is some(new_id) {
+      is_changed[new_id] = true
+      is_all_changed[new_id] = slot.fate is :written | :included
+    }
+  }
+
+  for id, node in outline.nodes {
+    if not is_changed[id] and node.parent is some(parent) and is_all_changed[parent] {
+      is_changed[id] = true
+      is_all_changed[id] = true
+    }
+  }
+
+  is_changed
+}
+
+// For each node, how many lists and objects are around it, and how many levels of them it has.
+fn depths_and_heights(outline: Outline) -> (List<Int>, List<Int>) {
+  var depths = List.filled(outline.nodes.size, 0)
+  var heights = outline.nodes.map(node => if node.value is :list(_) | :object(_) { 1 } else { 0 })
+  for id, node in outline.nodes {
+    if node.parent is some(parent) { depths[id] = depths[parent] + 1 }
+  }
+
+  for id, node in reverse outline.nodes {
+    if node.parent is some(parent) { heights[parent] = max(heights[parent], heights[id] + 1) }
+  }
+
+  (depths, heights)
+}
+
+// For each slot, how much shorter the draft makes it than sending its value whole.
+fn rival_savings(outline: Outline, draft: Plan, written: Script, costs: [Int]) -> List<Int> {
+  var savings = List.filled(draft.slots.size, 0)
+  for id in reverse draft.order {
+    slot = draft.slots[id]
+    if slot.fate is :edited {
+      savings[id] =
+        replace_cost(outline, slot.old_id(), slot.new_id(), draft.with_tests) - costs[id]
+    } else if slot.fate is :fetched(_) {
+      savings[id] = written.written_costs[id] - costs[id]
+    }
+
+    if slot.parent is some(parent) { savings[parent] += savings[id] }
+  }
+
+  savings
+}
