@@ -107,7 +107,9 @@ fn pair_if_in_order(edit origins: [Size?], old_at: Size, new_at: Size) {
   if longest_in_order(origins).count(stays => stays) == staying { origins[new_at] = none }
 }
 
-data Candidate { before: Size, after: Size, shared_bytes: Size }
+// `own_bytes` are those of the shared bytes that aren't in a nested list. They count first, since a
+// nested list's items may have come from another item, as a card does from another column.
+data Candidate { before: Size, after: Size, shared_bytes: Size = 0, own_bytes: Size = 0 }
 
 // Pairs the remaining items by what only they have in common, such as an id, at any depth.
 fn pair_similar_items(
@@ -120,6 +122,7 @@ fn pair_similar_items(
   var is_paired = paired_items(origins, before.size)
   var candidates = find_candidates(outline, before, after, giants, origins, is_paired)
   candidates.sort_by_int(candidate => -candidate.shared_bytes)
+  candidates.sort_by_int(candidate => -candidate.own_bytes)
 
   var weak = List<Size>()
   for candidate in candidates {
@@ -150,27 +153,29 @@ fn find_candidates(
   for at, item in before {
     if is_paired[at] or item.value.children().is_empty() { continue }
     is_giant = giants is some((giant, _)) and giant == at
-    for (route, id) in common_parts(outline, item, edit routes, is_deep: not is_giant) {
-      part = outline.nodes[id]
-      edit owner = owners.get_or_insert((route, part.name, part.shape), at)
+    for part in common_parts(outline, item, edit routes, is_deep: not is_giant) {
+      node = outline.nodes[part.id]
+      edit owner = owners.get_or_insert((part.route, node.name, node.shape), at)
       if owner != at { owner = none }
     }
   }
 
-  var candidates = List<Candidate>(), shared = Map<Size, Int>()
+  var candidates = List<Candidate>(), shared = Map<Size, Candidate>()
   for at, item in after {
     if origins[at] is not none or item.value.children().is_empty() { continue }
     shared.clear()
     is_giant = giants is some((_, giant)) and giant == at
-    for (route, id) in common_parts(outline, item, edit routes, is_deep: not is_giant) {
-      part = outline.nodes[id]
-      if owners.get((route, part.name, part.shape)) is some(some(owner)) {
-        shared.get_or_insert(owner, 0) += part.name.size + part.size
-      }
+    for part in common_parts(outline, item, edit routes, is_deep: not is_giant) {
+      node = outline.nodes[part.id]
+      some(some(owner)) = owners.get((part.route, node.name, node.shape)) else continue
+      edit candidate = shared.get_or_insert(owner, Candidate { before: owner, after: at })
+      candidate.shared_bytes += node.name.size + node.size
+      if part.is_own { candidate.own_bytes += node.name.size + node.size }
     }
 
-    if shared.entry_list().max_by(entry => entry.value) is some(best) {
-      candidates.push(Candidate { before: best.key, after: at, shared_bytes: best.value })
+    matches = shared.values()
+    if matches.max_by(one => (one.own_bytes, one.shared_bytes)) is some(best) {
+      candidates.push(best)
     }
   }
 
@@ -181,22 +186,28 @@ fn find_candidates(
 // record's id apart from its author's. The item itself is 0.
 type Route = Size
 
-// Returns the largest values inside an item that both documents have, each with its route. `routes`
-// has the route that another route and one more name make.
+// A value inside an item. It's the item's own if it's a child, or only objects lead to it.
+data Part { id: NodeId, route: Route, is_own: Bool }
+
+// Returns the largest values inside an item that both documents have. `routes` has the route that
+// another route and one more name make.
 fn common_parts(
   outline: Outline,
   item: Node,
   edit routes: Map<(Route, Text), Route>,
   is_deep: Bool,
-) -> List<(Route, NodeId)> {
-  var parts = List<(Route, NodeId)>(), pending: List<(Route, Node)> = [(0, item)]
-  while pending.pop() is some((route, container)) {
+) -> List<Part> {
+  var parts = List<Part>(), pending: List<(Node, Route, Bool)> = [(item, 0, true)]
+  while pending.pop() is some((container, route, is_own)) {
     for at, node in outline.children(container) {
       if outline.is_in_both[node.shape] {
-        parts.push((route, container.first_child + at))
+        parts.push(Part { id: container.first_child + at, route, is_own })
       } else if is_deep and not node.value.children().is_empty() {
         unused = routes.size + 1
-        pending.push((routes.get_or_insert((route, node.name), unused), node))
+        are_objects = container.value is :object(_) and node.value is :object(_)
+        pending.push(
+          (node, routes.get_or_insert((route, node.name), unused), is_own and are_objects)
+        )
       }
     }
   }

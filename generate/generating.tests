@@ -82,6 +82,13 @@ test "a value that's removed in one place and added in another is moved" {
   expect changes(`{"x":[#c],"y":[#a,#b]}`, `{"x":[#a,#c],"y":[#b]}`) == "move /y/0 /x/0"
 }
 
+test "an item isn't taken for the one that its nested list's items came from" {
+  expect changes(
+    `[{"name":"todo","cards":[#a,1]},{"name":"done","cards":[2]}]`,
+    `[{"name":"todo","cards":[1]},{"name":"done","cards":[2,#a]}]`,
+  ) == "move /0/cards/0 /1/cards/1"
+}
+
 test "a moved value may overwrite a member or an item" {
   expect changes(`{"a":#a,"b":#b}`, `{"b":#a}`) == "move /a /b"
   expect changes(`{"a":#a,"b":[1,#b]}`, `{"b":[#a,#b]}`) == "move /a /b/0; remove /b/1"
