@@ -59,7 +59,7 @@ pub fn propose(
 }
 
 // Marks the old values that don't stay as they are, and the new ones that aren't there already. The
-// parts of a value that's fetched are left out.
+// parts of a new value are left out if it's fetched, or if a patch without tests can copy it whole.
 fn changed_nodes(outline: Outline, draft: Plan) -> List<Bool> {
   var is_changed = List.filled(outline.nodes.size, false), is_all_changed = copy is_changed
   for slot in draft.slots {
@@ -69,10 +69,14 @@ fn changed_nodes(outline: Outline, draft: Plan) -> List<Bool> {
       is_all_changed[old_id] = slot.loses_old_value()
     }
 
-    if slot.after is some(new_id) {
-      is_changed[new_id] = true
-      is_all_changed[new_id] = slot.fate is :written | :included
+    new_id = slot.after else continue
+    if outline.nodes[new_id].parent is some(parent) and can_be_copied(outline, draft, parent) {
+      continue
     }
+
+    is_changed[new_id] = true
+    is_all_changed[new_id] =
+      slot.fate is :written | :included and not can_be_copied(outline, draft, new_id)
   }
 
   for id, node in outline.nodes {
@@ -83,6 +87,10 @@ fn changed_nodes(outline: Outline, draft: Plan) -> List<Bool> {
   }
 
   is_changed
+}
+
+fn can_be_copied(outline: Outline, draft: Plan, new_id: NodeId) -> Bool {
+  not draft.with_tests and outline.is_in_both[outline.nodes[new_id].shape]
 }
 
 // For each node, how many lists and objects are around it, and how many levels of them it has.
