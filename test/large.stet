@@ -86,6 +86,13 @@ fn numbered_lists(prefix: Str, is_edited: Bool) -> Text {
 fn edited_moves() {
   before = numbered_lists("old", is_edited: false)
   check("lists, all renamed and edited", before, numbered_lists("new", is_edited: true), 600_000)
+
+  // Nothing tells these apart, so trying each that fits would compare them all.
+  old_twins =
+    object(5_000, id => "\"old{id}\":{list(100, at => "{if at == 0 { 100 + id } else { at }}")}")
+  new_twins =
+    object(5_000, id => "\"new{id}\":{list(100, at => "{if at == 0 { -1 - id } else { at }}")}")
+  check("lists, all alike, renamed and edited", old_twins, new_twins, 600_000)
 }
 
 fn nested(opening: Str, bottom: Str, closing: Str) -> Text {
@@ -96,7 +103,14 @@ fn deepest_documents() {
   deep = nested("[0,", "[1]", "]")
   check("deep, the bottom changed", deep, nested("[0,", "[2]", "]"), 21_000)
   check("deep, each level changed", deep, nested("[1,", "[2]", "]"), 41_000)
+  check("deep, renamed and the bottom changed", buried("p", 0), buried("q", -1), 21_000)
   check("deep lists to deep objects", deep, nested(`{"a":`, "[1]", `}`), 101_000, with_tests: true)
+}
+
+// Returns a document whose one member has a long list at the limit on nesting.
+fn buried(name: Str, first: Int) -> Text {
+  numbers = list(10_000, at => "{if at == 0 { first } else { at }}")
+  "\{\"{name}\":{"[0,".repeat(9_996)}{numbers}{"]".repeat(9_996)}\}"
 }
 
 fn main() {

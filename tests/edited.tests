@@ -78,6 +78,26 @@ test "a list that's edited and gets a new parent is moved" {
   expect sent(with_numbers(`{"p":N,"v":1}`), with_numbers(`{"v":1,"data":{"p":E}}`)).size <= 200
 }
 
+test "an edited list isn't sent again when the top level around it is replaced" {
+  after = each(`[E]`, `E`, `{"data":{"p":E,"v":1}}`)
+  expect sent(with_numbers(`{"p":N,"v":1}`), with_numbers(after)).size <= 300
+}
+
+test "an edited list is moved though an equal one stays, or leaves too" {
+  with_tests = each(false, true)
+  (after, moved) = each((`{"a":N,"q":E}`, 1), (`{"b":E,"q":[1,E]}`, 2))
+  tested_size = if with_tests { moved * numbers(0).size } else { 0 }
+  expect sent(with_numbers(`{"a":N,"p":N}`), with_numbers(after), with_tests).size
+    <= tested_size + 600
+}
+
+test "two edited values that trade places aren't sent again" {
+  with_tests = each(false, true)
+  before = "\{\"a\":{card(1, "open")},\"b\":{numbers(0)}\}"
+  after = "\{\"a\":{numbers(-1)},\"b\":{card(1, "done")}\}"
+  expect sent(before, after, with_tests).size <= 600 + if with_tests { before.size } else { 0 }
+}
+
 fn card(id: Int, status: Str, ending: Str = "") -> Text {
   comments = List.filled_by(200, at => "\"comment {at} on card {id}\"").join(",")
   "\{\"id\":{id},\"status\":\"{status}\",\"comments\":[{comments}{ending}]\}"
