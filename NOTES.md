@@ -14,7 +14,7 @@
 - "Exactly" covers the order of an object's members and how a number is spelled, so both ends can compare a hash of the text.
 - A patch is encoded as RFC 6902, with the optional `position`. Sizes are bytes of that JSON, with no whitespace.
 - One list or object has to take a few thousand insertions and removals in a patch. More may be slow.
-- If the edits and the replacement are the same size, the edits are kept. With tests, each side's tests count toward its size.
+- If the edits and the replacement are the same size, the edits are kept. An edited value goes to a new name or parent by a move only if that's shorter. With tests, each side's tests count toward its size.
 - A test operation compares as the RFC says, with members in any order and numbers by value. A number whose exponent has over 15 digits matches only its own spelling. `==` on values is exact.
 - Tests check only the values that a patch touches, so it may still apply to a document that differs elsewhere. They needn't notice a list that has shifted, a patch that's applied twice, or an object in place of a list. Rule 6 holds even then.
 - In a patch with tests, an insertion into a list has no test, but has `"position":0`, so that it can't overwrite a member if the receiver has an object there.
@@ -28,6 +28,7 @@
 - A value that leaves and is edited is copied, and not moved, if its old place is overwritten or its parent is dropped.
 - When values trade places, or one is wrapped where it stands, a generated patch briefly keeps a copy at the end of the document's top level, under a free name such as "_0".
 - A document may be nested 9,998 deep, so that a patch that carries it is within the JSON reader's 10,000. An operation that would go past that fails with `too_deep`, even if a later one would come back.
+- A value isn't moved and edited if it would be past that limit before its edits.
 - A program can build a deeper value by hand. An operation that takes out its deep part fails with `too_deep` too, since the undo would be refused, and `diff` panics if it needs such an operation.
 - The reader refuses JSON of 1 GiB or more, and a patch whose value was built by hand past the limit on nesting. So those can be written, but not read back.
 - JSON with a repeated name or half a surrogate pair is refused, since it can't be kept exactly.

@@ -19,7 +19,7 @@ Add it to your program with `stet add DIR local/pathpatch`, where DIR is this fo
 
 | Call | What it does |
 |-|-|
-| `diff(before, after)` | Returns a `Patch`. It moves or copies a subtree that reappears, and replaces a subtree whole when that's shorter than the edits inside it. |
+| `diff(before, after)` | Returns a `Patch`. It moves or copies a subtree that reappears, even with edits, and replaces a subtree whole when that's shorter than the edits inside it. |
 | `diff(before, after, with_tests: true)` | The same, but the patch tests each value that it removes, overwrites, moves or copies, and won't add a member over one that exists. It doesn't test the rest, so it may not notice a shifted list, a repeat, or an object in place of a list. To refuse a repeat or the wrong version, keep a version number in the document. |
 | `apply(document, patch)` | Returns the new `document` and an `undo` patch. |
 | `apply_in_place(edit document, patch)` | Changes the document without copying it, and returns the undo patch. |
@@ -33,8 +33,20 @@ A patch is written as JSON Patch (RFC 6902). In Stet a path is a list of keys an
 
 A `Value` keeps the order of members and the spelling of numbers, and patches reproduce both. For that, an add, a move or a copy may have a `"position"`, which says that a member is new and how many come before it. Other JSON Patch libraries should ignore it, and get the same document apart from member order. But then nothing stops a patch with tests from adding a member over one that exists. If your source shuffles members, sort both trees first, or the patch will reorder them too.
 
+## Values that are moved and edited
+When a list or an object leaves one place, and one that's mostly the same arrives at another, the patch moves it and edits it, if that's shorter than what it would otherwise send. Renaming a list of 50,000 numbers and changing one of them takes 94 bytes. With tests, the patch carries the old value and not the new one.
+
+Which values are the same is a guess, made by their parts. A part is an item, or a member's name and value, at any depth. **A new value is matched with the old one that has its rarest parts, and they're mostly the same if what they share is over half the bytes of each.** An item that stays in its own list needs less: any part that no other changed item there has, such as an id.
+
+A wrong guess only makes the patch longer. The rule has these limits:
+- A value that's lost half of its bytes, or has doubled, isn't matched, though its long parts may be. Nor does a string that was edited count as shared.
+- Values with no rare parts, such as several lists of digits, are matched in order. That goes wrong if they've been shuffled, or some have come or gone.
+- A changed part that happens to be what another value had can mislead it.
+- It doesn't look for an edited copy of a value that stays, and may miss a value that's both edited and wrapped where it stands.
+- A patch with tests sends the new value too if it replaces the document's top level around it.
+
 ## Sizes
-Between two 15 MB lists of 200,000 records, 1% of them edited, `diff` took 0.6 s, and applying its 99 KB patch in place took 2 ms. Each insertion or removal takes time in proportion to the length of its list or object, about 1 ms at 200,000 members, and `diff` pays that too. So many of them in one place are slow: adding or removing 100,000 of 200,000 members takes about a minute, and shuffling an object of 40,000 takes 15 s.
+Between two 15 MB lists of 200,000 records, 1% of them edited, `diff` took 0.6 s, and applying its 99 KB patch in place took 2 ms. Renaming and editing each of 5,000 lists in a 3 MB document took `diff` 1.6 s, since a patch with such moves is also planned without them. Each insertion or removal takes time in proportion to the length of its list or object, about 1 ms at 200,000 members, and `diff` pays that too. So many of them in one place are slow: adding or removing 100,000 of 200,000 members takes about a minute, and shuffling an object of 40,000 takes 15 s.
 
 A patch can't nest a document more than 9,998 deep. To check that, an operation looks through the value that it adds, drops, or moves to another level.
 
@@ -56,6 +68,6 @@ The generator isn't proved, so `diff` checks its patch before returning it, and 
 ## What's only tested
 - That core/meaning/ says what the RFC does, and that a failure has the right reason. Both are compared with a plain model.
 - That a patch or a document reads back from its JSON unchanged, including at the limit on nesting.
-- That `diff` passes its own checks, and finds moves and copies.
-- That no subtree's edits are longer than replacing it, in lists as well as objects. A patch isn't always the shortest possible.
+- That `diff` passes its own checks, and finds moves and copies, with edits or without.
+- That no subtree's edits are longer than replacing it, in lists as well as objects, and that a move and edits are never longer than sending the value. A patch isn't always the shortest possible.
 - That a patch with tests doesn't move or copy a value that its sender didn't expect. That holds only if the receiver has lists and objects where the sender does, since a path can't tell an index from a name.
