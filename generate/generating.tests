@@ -214,6 +214,8 @@ test "the test of an overwritten value doesn't count against a move or a copy, s
     == "test /b #b; remove /b; test /a #a; move /a /b @1"
   expect tested_changes(`{"a":#a,"b":#b,"z":#z}`, `{"a":2,"b":#a,"z":#z}`)
     == "test /b #b; copy /a /b; test /a #a; replace /a 2"
+  expect tested_changes(`{"a":#a,"z":#z,"b":[#b,#c]}`, `{"b":#a,"z":#z}`)
+    == "test /b [#b,#c]; remove /b; test /a #a; move /a /b @0"
 }
 
 test "moves into a new subtree are never longer than the parts that they save" {

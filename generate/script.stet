@@ -100,9 +100,9 @@ fn Writer.test_displaced_items(edit self) {
 }
 
 // Tests that the slot's old value is at `path`, if the patch has tests.
-fn Writer.test_old_value(edit self, id: SlotId, path: [Text]) {
+fn Writer.test_old_value(edit self, id: SlotId, path: [Text], payer: SlotId? = none) {
   if @plan.with_tests {
-    @emit(id, :test(path, @outline.nodes[@plan.slots[id].old_id()].value))
+    @emit(payer else id, :test(path, @outline.nodes[@plan.slots[id].old_id()].value))
   }
 }
 
@@ -197,7 +197,13 @@ fn Writer.must_make_way(self, id: SlotId) -> Bool {
 fn Writer.make_way(edit self, id: SlotId) {
   if not @must_make_way(id) { return }
   slot = @plan.slots[id]
-  @remove(id, payer: slot.parent else panic("only a child is displaced"))
+  container = slot.parent else panic("only a child is displaced")
+
+  // The container pays, since this is needed however the new value arrives.
+  path = @layout.path(id)
+  @test_old_value(id, path, payer: container)
+  @emit(container, :remove(path))
+  @layout.vacate(id)
   @layout.shift(id, slot.new_place)
   _ = @emptied.add(id)
 }
