@@ -9,6 +9,9 @@
 6. A patch with tests never destroys a value that its sender didn't expect to be there.
 7. A patch means the same after it's been written as JSON and read back.
 8. I never send a move and edits when sending the subtree whole would be smaller, tests included.
+9. A sealed patch applies only to a document with its "before" fingerprint, and gives only one with its "after". Otherwise my document is left as it was.
+10. A receiver at any version that the history knows reaches exactly the current document with one patch.
+11. The rules for plain patches hold for sealed ones too. A failure names an operation if one failed, and otherwise says what the seal found.
 
 ## Other rules that a user would notice
 - "Exactly" covers the order of an object's members and how a number is spelled, so both ends can compare a hash of the text.
@@ -32,3 +35,7 @@
 - A program can build a deeper value by hand. An operation that takes out its deep part fails with `too_deep` too, since the undo would be refused, and `diff` panics if it needs such an operation.
 - The reader refuses JSON of 1 GiB or more, and a patch whose value was built by hand past the limit on nesting. So those can be written, but not read back.
 - JSON with a repeated name or half a surrogate pair is refused, since it can't be kept exactly.
+- A sealed patch whose fingerprints are the same applies each time, and is never a repeat.
+- A seal's two members are read in either order. A sealed patch that's written by hand may have tests.
+- An error in reading a sealed patch gives a place in its JSON, so it counts the seal: `[1].op` is in operation 0.
+- A history's memory grows with the changes that it remembers, and not by a document for each one, even if a change wraps the document or swaps its parts.
