@@ -33,6 +33,16 @@ A patch is written as JSON Patch (RFC 6902). In Stet a path is a list of keys an
 
 A `Value` keeps the order of members and the spelling of numbers, and patches reproduce both. For that, an add, a move or a copy may have a `"position"`, which says that a member is new and how many come before it. Other JSON Patch libraries should ignore it, and get the same document apart from member order. But then nothing stops a patch with tests from adding a member over one that exists. If your source shuffles members, sort both trees first, or the patch will reorder them too.
 
+## Fingerprints
+`fingerprint(document)` is the SHA-256 of `document.json()`, as 64 lowercase hex digits. To get the same in another language, hash this text, in UTF-8:
+- There's no whitespace outside strings, no byte order mark and no final newline.
+- Members keep their order.
+- A number is spelled as it was read, so `1`, `1.0` and `1e0` all differ. Most JSON readers lose that, so have yours keep each number as text.
+- In a name or a string, `"` and `\` are written `\"` and `\\`. U+0008, U+0009, U+000A, U+000C and U+000D are `\b`, `\t`, `\n`, `\f` and `\r`. The other characters below U+0020 are `\u00` and two lowercase hex digits.
+- Every other character is written as itself, however it was read, and isn't normalized. That includes `/`, `<`, U+007F, U+2028 and all that's beyond ASCII.
+
+So `{ "n": [1.50, -0, 1E+2], "s": "\u00e9\/\u000a\u001F\"" }` is written `{"n":[1.50,-0,1E+2],"s":"é/\n\u001f\""}`, and its fingerprint is `80f1cecb0ae38468feb8a622e92ea35dc0dbea565323a281127d085f20795808`.
+
 ## Values that are moved and edited
 When a list or an object leaves one place, and one that's mostly the same arrives at another, the patch moves it and edits it, if that's shorter than what it would otherwise send. Renaming a list of 50,000 numbers and changing one of them takes 94 bytes. With tests, the patch carries the old value and not the new one.
 

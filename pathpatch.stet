@@ -4,6 +4,7 @@ pub module
 
 import ./core/applying { after_all, restores, stops_at }
 import ./core/change
+import ./core/fingerprints
 import ./core/guarding { drops_only_tested_values, is_guarded }
 import ./core/patch
 import ./core/paths
@@ -17,6 +18,7 @@ pub type Operation = patch.Operation
 pub type Patch = patch.Patch
 pub type Failure = applying.Failure
 pub type Reason = change.Reason
+pub type Fingerprint = fingerprints.Fingerprint
 
 // Returns a patch that turns `before` into exactly `after`.
 //
@@ -77,6 +79,9 @@ pub fn apply_in_place(edit document: Value, changes: Patch) -> Patch fails Failu
 
   applying.apply_in_place(edit document, changes)
 }
+
+// Returns the SHA-256 of the document's JSON, as 64 lowercase hex digits.
+pub fn fingerprint(document: Value) -> Fingerprint { fingerprints.fingerprint(document) }
 
 // Returns the path as a JSON Pointer, such as "/users/0/name".
 pub fn pointer(path: [Text]) -> Text { paths.pointer(path) }
