@@ -8,6 +8,7 @@ import ./core/fingerprints
 import ./core/guarding { drops_only_tested_values, is_guarded }
 import ./core/patch
 import ./core/paths
+import ./core/sealed
 import ./core/value
 import ./generate/generating
 
@@ -19,6 +20,7 @@ pub type Patch = patch.Patch
 pub type Failure = applying.Failure
 pub type Reason = change.Reason
 pub type Fingerprint = fingerprints.Fingerprint
+pub type SealedPatch = sealed.SealedPatch
 
 // Returns a patch that turns `before` into exactly `after`.
 //

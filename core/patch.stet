@@ -44,7 +44,7 @@ pub fn Operation.json(self) -> Text {
   out
 }
 
-fn Operation.write_json(self, edit out: Text) {
+internal fn Operation.write_json(self, edit out: Text) {
   out.add("\{\"op\":\"{@kind()}\"")
   if self is :move(source, _, _) | :copy(source, _, _) {
     out.add(`,"from":`)
@@ -87,7 +87,7 @@ pub fn Patch.parse(source: [u8]) -> Patch fails json.Error {
   Patch { operations: document.root().list(f: node => read_operation(node)) }
 }
 
-fn read_operation(node: json.Node) -> Operation fails json.Error {
+internal fn read_operation(node: json.Node) -> Operation fails json.Error {
   kind = node.at("op").text()
   path = read_path(node.at("path"))
   match kind {
