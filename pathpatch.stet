@@ -9,6 +9,7 @@ import ./core/guarding { drops_only_tested_values, is_guarded }
 import ./core/patch
 import ./core/paths
 import ./core/sealed
+import ./core/unsealing
 import ./core/value
 import ./generate/generating
 
@@ -21,6 +22,7 @@ pub type Failure = applying.Failure
 pub type Reason = change.Reason
 pub type Fingerprint = fingerprints.Fingerprint
 pub type SealedPatch = sealed.SealedPatch
+pub type SealedFailure = unsealing.SealedFailure
 
 // Returns a patch that turns `before` into exactly `after`.
 //
@@ -84,6 +86,32 @@ pub fn apply_in_place(edit document: Value, changes: Patch) -> Patch fails Failu
 
 // Returns the SHA-256 of the document's JSON, as 64 lowercase hex digits.
 pub fn fingerprint(document: Value) -> Fingerprint { fingerprints.fingerprint(document) }
+
+// Returns the operations of `diff(before, after)`, sealed with the fingerprints of both documents.
+pub fn diff_sealed(before: Value, after: Value) -> SealedPatch {
+  SealedPatch {
+    before: fingerprint(before),
+    after: fingerprint(after),
+    operations: diff(before, after).operations,
+  }
+}
+
+// A patched document, and the sealed patch that turns it back into the original.
+pub data SealedApplied { document: Value, undo: SealedPatch }
+
+// Applies a sealed patch. If you go on using `document`, it's copied first.
+pub fn apply_sealed(take document: Value, changes: SealedPatch) -> SealedApplied
+    fails SealedFailure {
+  undo = apply_sealed_in_place(edit document, changes)
+  SealedApplied { document, undo }
+}
+
+// Applies a sealed patch without copying the document, and returns the sealed patch that undoes it.
+// If it fails, the document is left as it was.
+pub fn apply_sealed_in_place(edit document: Value, changes: SealedPatch) -> SealedPatch
+    fails SealedFailure {
+  unsealing.apply_in_place(edit document, changes)
+}
 
 // Returns the path as a JSON Pointer, such as "/users/0/name".
 pub fn pointer(path: [Text]) -> Text { paths.pointer(path) }
