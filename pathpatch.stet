@@ -2,6 +2,8 @@
 
 pub module
 
+part history
+
 import ./core/applying { after_all, restores, stops_at }
 import ./core/change
 import ./core/fingerprints
