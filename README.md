@@ -20,7 +20,7 @@ Add it to your program with `stet add DIR local/pathpatch`, where DIR is this fo
 | Call | What it does |
 |-|-|
 | `diff(before, after)` | Returns a `Patch`. It moves or copies a subtree that reappears, even with edits, and replaces a subtree whole when that's shorter than the edits inside it. |
-| `diff(before, after, with_tests: true)` | The same, but the patch tests each value that it removes, overwrites, moves or copies, and won't add a member over one that exists. It doesn't test the rest, so it may not notice a shifted list, a repeat, or an object in place of a list. To refuse a repeat or the wrong version, keep a version number in the document. |
+| `diff(before, after, with_tests: true)` | The same, but the patch tests each value that it removes, overwrites, moves or copies, and won't add a member over one that exists. It doesn't test the rest, so it may not notice a shifted list, a repeat, or an object in place of a list. To refuse a repeat or the wrong version, send a sealed patch. |
 | `apply(document, patch)` | Returns the new `document` and an `undo` patch. |
 | `apply_in_place(edit document, patch)` | Changes the document without copying it, and returns the undo patch. |
 | `Patch.parse(text)`, `patch.json()` | Read and write a patch. Its `operations` are a list that you can also inspect or build. |
@@ -32,6 +32,69 @@ Applying fails with a `Failure`, which has the operation's `index`, `kind` and `
 A patch is written as JSON Patch (RFC 6902). In Stet a path is a list of keys and indexes, such as `["users", "0", "name"]`.
 
 A `Value` keeps the order of members and the spelling of numbers, and patches reproduce both. For that, an add, a move or a copy may have a `"position"`, which says that a member is new and how many come before it. Other JSON Patch libraries should ignore it, and get the same document apart from member order. But then nothing stops a patch with tests from adding a member over one that exists. If your source shuffles members, sort both trees first, or the patch will reorder them too.
+
+## Sealed patches
+Messages get lost and repeated. A sealed patch has the fingerprints of the document that it applies to and of the one that it gives, so a receiver notices. A sender that keeps a history can then catch it up with one patch.
+
+    import local/pathpatch { History, SealedPatch, Value }
+
+    fn report(draft: Int) -> Value {
+      Value.parse("\{\"title\":\"A long report that we'd rather not send twice\",\"draft\":{draft}\}")
+    }
+
+    // The receiver applies a message, or returns its fingerprint to ask for one that fits.
+    fn receive(edit document: Value, message: Str) -> Text? {
+      patch = SealedPatch.parse(message)
+      _ = pathpatch.apply_sealed_in_place(edit document, patch) catch failure {
+        match failure {
+          :repeat => return none
+          :wrong_version(mine) => return mine
+          :damaged | :operation(_) => fail failure
+        }
+      }
+
+      none
+    }
+
+    fn main() {
+      var history = History.new(report(1), 100)  // The sender's.
+      var document = report(1)                   // The receiver's.
+
+      _ = history.record(report(2))  // This message is lost.
+      message = history.record(report(3)).json()
+
+      if receive(edit document, message) is some(version) {
+        match history.patch_from(version) {
+          some(patch) => _ = receive(edit document, patch.json())
+          none => document = Value.parse(history.document().json())  // It's too far behind.
+        }
+      }
+
+      Console.print("{document == report(3)}")  // true
+    }
+
+| Call | What it does |
+|-|-|
+| `diff_sealed(before, after)` | Returns a `SealedPatch`, with the fingerprints `before` and `after`, and the `operations` of `diff(before, after)`. |
+| `apply_sealed(document, patch)` | Returns the new `document` and an `undo` patch, which is sealed with the fingerprints swapped. |
+| `apply_sealed_in_place(edit document, patch)` | Changes the document without copying it, and returns that undo patch. |
+| `SealedPatch.parse(text)`, `patch.json()` | Read and write a list of the seal, `{"before":"…","after":"…"}`, and then the operations. `Patch.parse` refuses it, so nobody skips the check by accident. |
+| `History.new(document, count)` | Starts a history that remembers the latest `count` changes, which may be 0. |
+| `history.document()`, `history.fingerprint()` | Return the current document and its fingerprint. |
+| `history.record(document)` | Makes the document current, and returns the sealed patch from the one before. Recording the current document isn't a change. |
+| `history.patch_from(version)` | Returns the sealed patch from the version with that fingerprint to the current one. It knows the current document and the one before each change that it remembers. For any other text it returns none, and you send the whole document. |
+
+Applying fails with a `SealedFailure`, which prints as a sentence, and leaves the document as it was. The first row that fits decides.
+
+| The document's fingerprint | Failure |
+|-|-|
+| is "before" | `:operation(failure)` if an operation fails, with a `Failure` whose index doesn't count the seal. `:damaged` if the result's fingerprint isn't "after". Otherwise the patch applies. |
+| is "after" | `:repeat` |
+| is neither | `:wrong_version(fingerprint)`, with the document's own, to send back |
+
+A seal has two limits:
+- **It doesn't say who sent the patch.** Anyone who has the document can seal a patch to it, so authenticate your messages some other way.
+- **An old patch applies again if the document has come back to its "before".** If that matters, keep a version number in the document, so that it never comes back.
 
 ## Fingerprints
 `fingerprint(document)` is the SHA-256 of `document.json()`, as 64 lowercase hex digits. To get the same in another language, hash this text, in UTF-8:
@@ -57,6 +120,8 @@ A wrong guess only makes the patch longer. The rule has these limits:
 
 ## Sizes
 Between two 15 MB lists of 200,000 records, 1% of them edited, `diff` took 0.6 s, and applying its 99 KB patch in place took 2 ms. Renaming and editing each of 5,000 lists in a 3 MB document took `diff` 1.6 s, since a patch with such moves is also planned without them. Each insertion or removal takes time in proportion to the length of its list or object, about 1 ms at 200,000 members, and `diff` pays that too. So many of them in one place are slow: adding or removing 100,000 of 200,000 members takes about a minute, and shuffling an object of 40,000 takes 15 s.
+
+Applying a sealed patch writes and hashes the whole document twice, so a small one took 0.1 to 0.3 s on a 6 MB document. A history holds two documents, its oldest and its current one, and the patch for each change that it remembers. `patch_from` replays those on a copy of the oldest, and then calls `diff`, so if many receivers ask for one version, keep its answer until the next change.
 
 A patch can't nest a document more than 9,998 deep. To check that, an operation looks through the value that it adds, drops, or moves to another level.
 
