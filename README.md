@@ -134,6 +134,9 @@ These hold for every document and patch, in any call that doesn't panic, as one 
 - A patch fails only if one of its operations can't be applied, passes the limit on nesting, or is a test that doesn't match. The failure has the index, kind and path of the first such operation.
 - The undo patch always applies to the patched document, and gives back exactly the original (proved.stet).
 - A document that's within the limit on nesting stays within it, and an operation on it is refused for its depth only if the result would be past the limit. An undo patch never carries a value that's nested more than 9,998 deep.
+- A sealed patch applies only to a document with its "before" fingerprint, and gives only one with its "after". Otherwise the document is left exactly as it was, and the failure is the one in the table above.
+- A sealed patch that's generated from two documents turns the first into exactly the second. The undo of any sealed patch applies to its result, and gives back exactly the original.
+- A sealed patch whose fingerprints differ fails as a repeat if it's applied twice in a row.
 
 ## What's checked on every call
 The generator isn't proved, so `diff` checks its patch before returning it, and panics if a check fails.
@@ -142,7 +145,8 @@ The generator isn't proved, so `diff` checks its patch before returning it, and 
 
 ## What's only tested
 - That core/meaning/ says what the RFC does, and that a failure has the right reason. Both are compared with a plain model.
-- That a patch or a document reads back from its JSON unchanged, including at the limit on nesting.
+- That a patch, sealed or plain, or a document reads back from its JSON unchanged, including at the limit on nesting, and that a bad seal is refused.
+- That a fingerprint is the SHA-256 of the text that's described above. The proofs only use that a document always has the same one. That two documents don't share one is assumed of SHA-256.
 - That `diff` passes its own checks, and finds moves and copies, with edits or without.
 - That no subtree's edits are longer than replacing it, in lists as well as objects, and that a move and edits are never longer than sending the value. A patch isn't always the shortest possible.
 - That a patch with tests doesn't move or copy a value that its sender didn't expect. That holds only if the receiver has lists and objects where the sender does, since a path can't tell an index from a name.

@@ -11,7 +11,7 @@ import ./core/guarding { drops_only_tested_values, is_guarded }
 import ./core/patch
 import ./core/paths
 import ./core/sealed
-import ./core/unsealing
+import ./core/unsealing { is_refused, leads }
 import ./core/value
 import ./generate/generating
 
@@ -91,6 +91,8 @@ pub fn fingerprint(document: Value) -> Fingerprint { fingerprints.fingerprint(do
 
 // Returns the operations of `diff(before, after)`, sealed with the fingerprints of both documents.
 pub fn diff_sealed(before: Value, after: Value) -> SealedPatch {
+  claim leads(result, before, after)
+
   SealedPatch {
     before: fingerprint(before),
     after: fingerprint(after),
@@ -104,6 +106,10 @@ pub data SealedApplied { document: Value, undo: SealedPatch }
 // Applies a sealed patch. If you go on using `document`, it's copied first.
 pub fn apply_sealed(take document: Value, changes: SealedPatch) -> SealedApplied
     fails SealedFailure {
+  claim if succeeds { leads(changes, old document, result.document) }
+  claim if succeeds { leads(result.undo, result.document, old document) }
+  claim if fails failure { is_refused(changes, old document, failure) }
+
   undo = apply_sealed_in_place(edit document, changes)
   SealedApplied { document, undo }
 }
@@ -112,6 +118,11 @@ pub fn apply_sealed(take document: Value, changes: SealedPatch) -> SealedApplied
 // If it fails, the document is left as it was.
 pub fn apply_sealed_in_place(edit document: Value, changes: SealedPatch) -> SealedPatch
     fails SealedFailure {
+  claim if succeeds { leads(changes, old document, document) }
+  claim if succeeds { leads(result, document, old document) }
+  claim if fails { identical(document, old document) }
+  claim if fails failure { is_refused(changes, old document, failure) }
+
   unsealing.apply_in_place(edit document, changes)
 }
 

@@ -1,6 +1,8 @@
 // Applies sealed patches, and checks the document against the seal at both ends.
 
-import ./applying { Failure }
+part meaning/seals
+
+import ./applying { Failure, after_all, stops_at }
 import ./fingerprints { Fingerprint, fingerprint }
 import ./patch { Patch }
 import ./sealed { SealedPatch }
@@ -28,6 +30,11 @@ SealedFailure is Shown {
 // Applies a patch and returns the one that undoes it, or fails and leaves the document as it was.
 pub fn apply_in_place(edit document: Value, changes: SealedPatch) -> SealedPatch
     fails SealedFailure {
+  claim if succeeds { leads(changes, old document, document) }
+  claim if succeeds { leads(result, document, old document) }
+  claim if fails { identical(document, old document) }
+  claim if fails failure { is_refused(changes, old document, failure) }
+
   found = fingerprint(document)
   if found != changes.before {
     if found == changes.after { fail :repeat }
@@ -38,6 +45,7 @@ pub fn apply_in_place(edit document: Value, changes: SealedPatch) -> SealedPatch
   undo = applying.apply_in_place(edit document, plain) catch failure { fail :operation(failure) }
   if fingerprint(document) != changes.after {
     _ = applying.apply_in_place(edit document, undo) catch _ {
+      prove false  // So a damaged patch can't end in this panic.
       panic("an undo patch always applies")
     }
 
