@@ -137,9 +137,10 @@ These hold for every document and patch, in any call that doesn't panic, as one 
 - A sealed patch applies only to a document with its "before" fingerprint, and gives only one with its "after". Otherwise the document is left exactly as it was, and the failure is the one in the table above.
 - A sealed patch that's generated from two documents turns the first into exactly the second. The undo of any sealed patch applies to its result, and gives back exactly the original.
 - A sealed patch whose fingerprints differ fails as a repeat if it's applied twice in a row.
+- A history knows the fingerprints of its current document and of the one before each of its latest `count` changes, and no other text. Its patch for one turns the remembered document with that fingerprint into exactly the current one. The patch from `record` does the same for the previous document.
 
 ## What's checked on every call
-The generator isn't proved, so `diff` checks its patch before returning it, and panics if a check fails.
+The generator isn't proved, so `diff` checks its patch before returning it, and panics if a check fails. `diff_sealed` and a history call it, so what's proved of their patches rests on these checks.
 - It applies the patch to the old document. The tests have to pass, and the result has to be exactly the new document.
 - With tests, each operation that could remove or overwrite a value has to come right after a test of its path, or have a position that makes it an insertion. It's proved that such a patch destroys only values that match its tests, whatever document it's applied to.
 
@@ -147,6 +148,8 @@ The generator isn't proved, so `diff` checks its patch before returning it, and 
 - That core/meaning/ says what the RFC does, and that a failure has the right reason. Both are compared with a plain model.
 - That a patch, sealed or plain, or a document reads back from its JSON unchanged, including at the limit on nesting, and that a bad seal is refused.
 - That a fingerprint is the SHA-256 of the text that's described above. The proofs only use that a document always has the same one. That two documents don't share one is assumed of SHA-256.
+- That a sealed patch has the operations of the plain one, and that a history's patch is the one that `diff_sealed` gives.
+- That a small sealed patch applies to a 6 MB document in under a second, and that a history doesn't keep a document for each change.
 - That `diff` passes its own checks, and finds moves and copies, with edits or without.
 - That no subtree's edits are longer than replacing it, in lists as well as objects, and that a move and edits are never longer than sending the value. A patch isn't always the shortest possible.
 - That a patch with tests doesn't move or copy a value that its sender didn't expect. That holds only if the receiver has lists and objects where the sender does, since a path can't tell an index from a name.
