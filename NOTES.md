@@ -1,7 +1,12 @@
 # Notes
 
+## Open questions
+Ignoring member order clashes with two rules below. Both rules were kept. Should either give way?
+- **A patch with tests still gives a new member a `position`,** which puts it last. Nothing else stops it from overwriting a member that the receiver has (rule 6).
+- **A patch that catches a receiver up may still spend operations on order,** as when a member was removed and later came back last. Otherwise that receiver would end with another fingerprint than the rest, and refuse the next patch (rule 10).
+
 ## Rules that must always hold
-1. The patch that I generate turns my old document into exactly my new one.
+1. The patch that I generate turns my old document into exactly my new one. If I ask to ignore member order, it does so apart from that order.
 2. A patch applies completely, or leaves my document as it was.
 3. When a patch fails, I'm told which operation failed.
 4. The undo patch gives me back exactly the document that I had.
@@ -12,6 +17,7 @@
 9. A sealed patch applies only to a document with its "before" fingerprint, and gives only one with its "after". Otherwise my document is left as it was.
 10. A receiver at any version that the history knows reaches exactly the current document with one patch.
 11. The rules for plain patches hold for sealed ones too. A failure names an operation if one failed, and otherwise says what the seal found.
+12. Unless I ask to ignore member order, that option changes no patch, and makes none slower to generate.
 
 ## Other rules that a user would notice
 - "Exactly" covers the order of an object's members and how a number is spelled, so both ends can compare a hash of the text.
@@ -39,3 +45,6 @@
 - A seal's two members are read in either order. A sealed patch that's written by hand may have tests.
 - An error in reading a sealed patch gives a place in its JSON, so it counts the seal: `[1].op` is in operation 0.
 - A history's memory grows with the changes that it remembers, and not by a document for each one, even if a change wraps the document or swaps its parts.
+- With member order ignored, several new members go last in the order that the patch brings them, and copies come first. A value that's sent whole has the new document's order, and one that's moved or copied keeps its own.
+- With member order ignored, a patch with tests that removes a member to move another value there puts it last.
+- With member order ignored, a seal's "after" and a history's current document are those of what the patch gives, whose order may not be my new document's.
