@@ -138,30 +138,46 @@ fn Value.nests_within(self, levels: Int) -> Bool {
 pub fn Value.matches(self, other: Value) -> Bool {
   claim result == are_alike(self, other)
 
+  @agrees(other, :by_value)
+}
+
+// Compares as `==` does, but with members in any order.
+pub fn Value.equals_in_any_order(self, other: Value) -> Bool {
+  claim result == differ_only_in_order(self, other)
+
+  @agrees(other, :by_spelling)
+}
+
+// How numbers are compared.
+type Numbers = by_value | by_spelling
+
+fn Value.agrees(self, other: Value, numbers: Numbers) -> Bool {
+  claim result == agree(self, other, numbers)
+
   match (self, other) {
-    (:number(a), :number(b)) => a == b or a.compare(b) == some(0)
-    (:list(a), :list(b)) => all_match(a, b)
-    (:object(a), :object(b)) => a.matches(b)
+    (:number(a), :number(b)) => a == b or (numbers is :by_value and a.compare(b) == some(0))
+    (:list(a), :list(b)) => all_agree(a, b, numbers)
+    (:object(a), :object(b)) => a.agrees(b, numbers)
     else => self == other
   }
 }
 
-fn all_match(a: [Value], b: [Value]) -> Bool {
-  claim result == (a.size == b.size and every at in 0..a.size { are_alike(a[at], b[at]) })
+fn all_agree(a: [Value], b: [Value], numbers: Numbers) -> Bool {
+  claim result == (a.size == b.size and every at in 0..a.size { agree(a[at], b[at], numbers) })
 
   if a.size != b.size { return false }
   for at, item in a {
-    if not item.matches(b[at]) { return false }
+    if not item.agrees(b[at], numbers) { return false }
   }
 
   true
 }
 
-fn Members.matches(self, other: Members) -> Bool {
-  claim result == are_alike(:object(self), :object(other))
+fn Members.agrees(self, other: Members, numbers: Numbers) -> Bool {
+  claim result == agree(:object(self), :object(other), numbers)
 
   if @names.size != other.names.size { return false }
-  if @names == other.names { return all_match(@values, other.values) }
+  if @names == other.names { return all_agree(@values, other.values, numbers) }
 
   var positions = Map<Str, Size>()
   for at, name in other.names {
@@ -174,7 +190,7 @@ fn Members.matches(self, other: Members) -> Bool {
 
   for at, name in @names {
     other_at = positions.get(name) else return false
-    if not @values[at].matches(other.values[other_at]) { return false }
+    if not @values[at].agrees(other.values[other_at], numbers) { return false }
   }
 
   true

@@ -56,6 +56,18 @@ test texts_match {
   `[]`, `{}`                                 => false
 }
 
+fn equal_in_any_order(a: Str, b: Str) -> Bool { Value.parse(a).equals_in_any_order(Value.parse(b)) }
+
+test equal_in_any_order {
+  `{"a":1,"b":[{"x":2,"y":3}]}`, `{"b":[{"y":3,"x":2}],"a":1}` => true
+  `{"a":1,"b":[2]}`, `{"b":[2.0],"a":1}` => false
+  `{"a":1,"b":2}`, `{"b":1,"a":2}`       => false
+  `{"a":1,"b":2}`, `{"b":2,"c":1}`       => false
+  `{"a":1}`, `{"a":1,"b":2}`             => false
+  `[1,2]`, `[2,1]`                       => false
+  `[]`, `{}`                             => false
+}
+
 test "an object is built from names and values, unless a name repeats" {
   expect Value.of_members(["b", "a"], [:null, :bool(true)]) == Value.parse(`{"b":null,"a":true}`)
   expect Value.of_members(["a", "b", "a"], [:null, :null, :null]) is none
