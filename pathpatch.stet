@@ -12,7 +12,7 @@ import ./core/patch
 import ./core/paths
 import ./core/sealed
 import ./core/unsealing { is_refused, leads }
-import ./core/value
+import ./core/value { differ_only_in_order }
 import ./generate/generating
 
 pub type Value = value.Value
@@ -31,14 +31,28 @@ pub type SealedFailure = unsealing.SealedFailure
 // With `with_tests`, it tests each value that it removes, overwrites, moves or copies, and it won't
 // add a member over one that exists.
 //
+// With `ignore_member_order`, it spends nothing on the order of members, so what it gives may have
+// them in another order than `after` does.
+//
 // It may panic if a document was built by hand, and is nested more than 9,998 deep.
-pub fn diff(before: Value, after: Value, with_tests: Bool = false) -> Patch {
-  claim identical(after_all(before, result.operations), some(after))
+pub fn diff(
+  before: Value,
+  after: Value,
+  with_tests: Bool = false,
+  ignore_member_order: Bool = false,
+) -> Patch {
+  claim after_all(before, result.operations) is some(reached)
+    and if ignore_member_order {
+      differ_only_in_order(reached, after)
+    } else {
+      identical(reached, after)
+    }
+
   claim if with_tests {
     every receiver: Value { drops_only_tested_values(receiver, result.operations) }
   }
 
-  generated = generating.generate(before, after, with_tests)
+  generated = generating.generate(before, after, with_tests, ignore_member_order)
 
   // The generator isn't proved, and a wrong patch would silently damage each receiver's document.
   applied = apply(before, generated) catch failure {
@@ -46,9 +60,16 @@ pub fn diff(before: Value, after: Value, with_tests: Bool = false) -> Patch {
     panic("a generated patch failed to apply")
   }
 
-  if applied.document != after { panic("a generated patch made the wrong document") }
+  if not are_same(applied.document, after, ignore_member_order) {
+    panic("a generated patch made the wrong document")
+  }
+
   if with_tests and not is_guarded(generated.operations) { panic("a generated patch lacks a test") }
   generated
+}
+
+fn are_same(a: Value, b: Value, ignore_member_order: Bool) -> Bool {
+  if ignore_member_order { a.equals_in_any_order(b) } else { a == b }
 }
 
 // A patched document, and the patch that turns it back into the original.

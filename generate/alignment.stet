@@ -21,17 +21,25 @@ pub type Row =
 // For each new child, the index of the old child that it came from.
 type Origins = List<Size?>
 
-// Returns rows that are in the order of the old children, and also in that of the new ones.
+// Returns rows that are in the order of the old children, and also in that of the new ones unless
+// they're members whose order is ignored.
 pub fn align(outline: Outline, old_parent: Node, new_parent: Node) -> List<Row> {
   before = outline.children(old_parent)
   after = outline.children(new_parent)
-  origins = if new_parent.value is :list(_) {
-    pair_items(outline, before, after)
-  } else {
-    pair_members(before, after)
+  if new_parent.value is :list(_) { return rows(pair_items(outline, before, after), before.size) }
+  if outline.ignores_member_order { return rows_in_old_order(before, after) }
+  rows(pair_members(before, after), before.size)
+}
+
+// Leaves each old member where it is, and puts the new ones last. The patch then visits members in
+// the receiver's order, so that it finds each one right after the last, however wide the object is.
+fn rows_in_old_order(before: [Node], after: [Node]) -> List<Row> {
+  var all = List.filled_by(before.size, at => Row.removed(at))
+  for at, origin in pair_members(before, after) {
+    if origin is some(old_at) { all[old_at] = :kept(old_at, at) } else { all.push(:added(at)) }
   }
 
-  rows(origins, before.size)
+  all
 }
 
 fn pair_members(before: [Node], after: [Node]) -> Origins {

@@ -21,13 +21,18 @@ const spare_cost = `"/_00","position":0`.size
 const free_rounds = 6
 const first_margin = 16
 
-pub fn generate(before: Value, after: Value, with_tests: Bool) -> Patch {
-  outline = Outline.new(before, after)
+pub fn generate(
+  before: Value,
+  after: Value,
+  with_tests: Bool,
+  ignore_member_order: Bool = false,
+) -> Patch {
+  outline = Outline.new(before, after, ignore_member_order)
   (direct, has_likenesses) = shortest(outline, with_tests)
 
   // A detour ends by overwriting the whole document, and a test of that would carry both versions.
   if with_tests or not could_reuse_more(outline, direct, has_likenesses) { return direct }
-  indirect = detour(before, after) else return direct
+  indirect = detour(before, after, ignore_member_order) else return direct
   shorter(direct, indirect)
 }
 
@@ -50,13 +55,13 @@ fn could_reuse_more(outline: Outline, direct: Patch, has_likenesses: Bool) -> Bo
 //
 // The old top level stays around the copy until the end. Nothing reads it, so it's left out of the
 // plan, and it doesn't matter if a copy overwrites one of its members.
-fn detour(before: Value, after: Value) -> Patch? {
+fn detour(before: Value, after: Value, ignore_member_order: Bool) -> Patch? {
   if before is not :list(_) | :object(_) { return none }
   if not (value.can_be_wrapped(before) and value.can_be_wrapped(after)) { return none }
   step: Text = if before is :list(_) { "0" } else { "_0" }
   (old_top, new_top) = (wrapped(before, step, like: before), wrapped(after, step, like: before))
 
-  var patch = shortest(Outline.new(old_top, new_top), with_tests: false).0
+  var patch = shortest(Outline.new(old_top, new_top, ignore_member_order), with_tests: false).0
   patch.operations.insert(0, :copy([], [step], none))
   patch.operations.push(:move([step], [], none))
   patch

@@ -15,8 +15,9 @@ data Spot {
   end_place: Size,
 }
 
-// `counts` is a Fenwick tree of the filled places.
-pub type Layout { spots: List<Spot>, counts: List<Int>, next_spare: Size }
+// `counts` is a Fenwick tree of the filled places. With `adds_last`, a member that arrives goes
+// last in its object, wherever its place is.
+pub type Layout { spots: List<Spot>, counts: List<Int>, next_spare: Size, adds_last: Bool }
 
 // Returns the layout of the old document, with `spares` empty places at the end of its top level.
 // The parts of a written value start out filled too, since they arrive with it.
@@ -26,6 +27,7 @@ pub fn Layout.new(outline: Outline, plan: Plan, spares: Size) -> Layout {
     spots: [],
     counts: List.filled(place_count + 1, 0),
     next_spare: plan.slots[0].place_count,
+    adds_last: outline.ignores_member_order,
   }
 
   var first_place = 0
@@ -98,12 +100,16 @@ pub fn Layout.next_item_path(self, id: SlotId) -> Path {
   path
 }
 
-// Returns a member's position in its object. An item has none, since its path says where it is.
+// Returns the position at which a member arrives. An item has none, since its path says where it
+// is.
 pub fn Layout.position(self, id: SlotId) -> Size? {
-  if id == 0 or @is_item(id) { none } else { @index(id) }
+  if id == 0 or @is_item(id) { return none }
+  if not @adds_last { return @index(id) }
+  @filled_before(@container(id).end_place) - @filled_before(@container(id).first_place)
 }
 
 pub fn Layout.is_last(self, id: SlotId) -> Bool {
+  if @adds_last and not @is_item(id) { return true }
   @filled_before(@container(id).end_place) == @filled_before(@spots[id].place + 1)
 }
 

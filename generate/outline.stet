@@ -7,7 +7,8 @@ import ../core/value { Value }
 
 pub type NodeId = Size
 
-// Two nodes have the same shape exactly when their values are equal.
+// Two nodes have the same shape exactly when their values are equal, apart from the order of
+// members if the outline ignores that.
 pub type Shape = Size
 
 // `name` is empty unless the node is a member. Its children are numbered from `first_child`.
@@ -32,19 +33,25 @@ pub fn Node.can_become(self, other: Node) -> Bool {
 
 // The old document's nodes come first, from 0. In each document, shallower nodes come earlier.
 // `is_in_both` says, for each shape, whether both documents have it.
-pub data Outline { nodes: List<Node>, new_root: NodeId, shape_count: Size, is_in_both: List<Bool> }
+pub data Outline {
+  nodes: List<Node>,
+  new_root: NodeId,
+  shape_count: Size,
+  is_in_both: List<Bool>,
+  ignores_member_order: Bool,
+}
 
-pub fn Outline.new(before: Value, after: Value) -> Outline {
+pub fn Outline.new(before: Value, after: Value, ignores_member_order: Bool = false) -> Outline {
   var nodes = List<Node>()
   add_nodes(edit nodes, before)
   new_root = nodes.size
   add_nodes(edit nodes, after)
-  shape_count = find_shapes(edit nodes)
+  shape_count = find_shapes(edit nodes, ignores_member_order)
 
   var is_old = List.filled(shape_count, false), is_in_both = List.filled(shape_count, false)
   for node in nodes[..new_root] { is_old[node.shape] = true }
   for node in nodes[new_root..] { is_in_both[node.shape] = is_old[node.shape] }
-  Outline { nodes, new_root, shape_count, is_in_both }
+  Outline { nodes, new_root, shape_count, is_in_both, ignores_member_order }
 }
 
 // Returns, for each shape, the part of the old document that has it and the shortest path, among
@@ -130,13 +137,18 @@ fn digit_count(number: Size) -> Size {
 // A shape's key is the value's JSON with each child's shape in place of the child. Keys are
 // compared in full, so two values can't be confused as they could by a hash. Returns how many
 // shapes there are.
-fn find_shapes(edit nodes: [Node]) -> Size {
+fn find_shapes(edit nodes: [Node], ignores_member_order: Bool) -> Size {
   var shapes = Map<Text, Shape>(), key = ""
   for id in reverse 0..nodes.size {
     key.clear()
     node = nodes[id]
-    count = node.value.children().size
-    size = write_key(edit key, node.value, nodes[node.first_child..node.first_child + count])
+    children = nodes[node.first_child..node.first_child + node.value.children().size]
+    size = if ignores_member_order and node.value is :object(_) {
+      write_key(edit key, node.value, children.sorted_by(member => member.name))
+    } else {
+      write_key(edit key, node.value, children)
+    }
+
     unused = shapes.size
     nodes[id].shape = shapes.get_or_insert(key, unused)
     nodes[id].size = size

@@ -17,7 +17,8 @@ pub type Fate =
 // A spot in the document, and the old and new values that it holds.
 //
 // A container has a row of places, which is in order for both its old and its new children. So a
-// child's index, at any point in the patch, is the number of filled places before its own.
+// child's index, at any point in the patch, is the number of filled places before its own. If
+// member order is ignored, an object's row only says in what order its members are visited.
 //
 // A fetched slot is relocated if it has an `original`, an old value that's only like its new one.
 // That's what it fetches, and its children have slots as an edited one's do. For those and all

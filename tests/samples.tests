@@ -111,6 +111,29 @@ fn with_edited_move(edit rng: Rng, document: Value) -> Value {
   (pathpatch.apply(document, patch) catch _ { return document }).document
 }
 
+// Returns the document with the members of each object in a random order.
+pub fn shuffled(edit rng: Rng, document: Value) -> Value {
+  match document {
+    :null | :bool(_) | :number(_) | :text(_) => document
+    :list(items) => :list(items.map(item => shuffled(edit rng, item)))
+    :object(members) => {
+      var order = List.filled_by(members.names.size, at => at)
+      rng.shuffle(edit order)
+      Value.of_members(
+        order.map(at => members.names[at]),
+        order.map(at => shuffled(edit rng, members.values[at])),
+      ) else panic("the names are distinct")
+    }
+  }
+}
+
+// Returns the document's JSON with its members sorted by std, to compare it apart from their order.
+pub fn sorted_json(document: Value) -> Text {
+  var tree = document.tree()
+  tree.sort()
+  tree.json()
+}
+
 // Returns two documents, which are usually related.
 pub fn random_pair(edit rng: Rng) -> (Value, Value) {
   var first = random_value(edit rng, 3)
