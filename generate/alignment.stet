@@ -27,19 +27,27 @@ pub fn align(outline: Outline, old_parent: Node, new_parent: Node) -> List<Row> 
   before = outline.children(old_parent)
   after = outline.children(new_parent)
   if new_parent.value is :list(_) { return rows(pair_items(outline, before, after), before.size) }
-  if outline.ignores_member_order { return rows_in_old_order(before, after) }
+  if outline.ignores_member_order { return rows_in_old_order(outline, old_parent, new_parent) }
   rows(pair_members(before, after), before.size)
 }
 
 // Leaves each old member where it is, and puts the new ones last. The patch then visits members in
 // the receiver's order, so that it finds each one right after the last, however wide the object is.
-fn rows_in_old_order(before: [Node], after: [Node]) -> List<Row> {
-  var all = List.filled_by(before.size, at => Row.removed(at))
-  for at, origin in pair_members(before, after) {
-    if origin is some(old_at) { all[old_at] = :kept(old_at, at) } else { all.push(:added(at)) }
+fn rows_in_old_order(outline: Outline, old_parent: Node, new_parent: Node) -> List<Row> {
+  (before, after) = (outline.children(old_parent), outline.children(new_parent))
+  var old_rows = List.filled_by(before.size, at => Row.removed(at)), added = List<Row>()
+  origins = pair_members(before, after)
+  for position in 0..after.size {
+    at = outline.child_index(new_parent, position)
+    if origins[at] is some(old_at) {
+      old_rows[old_at] = :kept(old_at, at)
+    } else {
+      added.push(:added(at))
+    }
   }
 
-  all
+  List.filled_by(before.size, position => old_rows[outline.child_index(old_parent, position)])
+    + added
 }
 
 fn pair_members(before: [Node], after: [Node]) -> Origins {

@@ -33,6 +33,9 @@ pub fn Node.can_become(self, other: Node) -> Bool {
 
 // The old document's nodes come first, from 0. In each document, shallower nodes come earlier.
 // `is_in_both` says, for each shape, whether both documents have it.
+//
+// If it ignores member order, it numbers an object's members by name. So neither a shape nor a
+// guess at what went where depends on their order.
 pub data Outline {
   nodes: List<Node>,
   new_root: NodeId,
@@ -43,10 +46,10 @@ pub data Outline {
 
 pub fn Outline.new(before: Value, after: Value, ignores_member_order: Bool = false) -> Outline {
   var nodes = List<Node>()
-  add_nodes(edit nodes, before)
+  add_nodes(edit nodes, before, ignores_member_order)
   new_root = nodes.size
-  add_nodes(edit nodes, after)
-  shape_count = find_shapes(edit nodes, ignores_member_order)
+  add_nodes(edit nodes, after, ignores_member_order)
+  shape_count = find_shapes(edit nodes)
 
   var is_old = List.filled(shape_count, false), is_in_both = List.filled(shape_count, false)
   for node in nodes[..new_root] { is_old[node.shape] = true }
@@ -91,7 +94,16 @@ pub fn Outline.children(self, parent: Node) -> [Node] {
   @nodes[parent.first_child..parent.first_child + parent.value.children().size]
 }
 
-fn add_nodes(edit nodes: List<Node>, root: Value) {
+// Returns the index, among a node's children, of the one that the document has at this position.
+pub fn Outline.child_index(self, parent: Node, position: Size) -> Size {
+  if @ignores_member_order and parent.value is :object(members) {
+    return @children(parent).partition_point(member => member.name < members.names[position])
+  }
+
+  position
+}
+
+fn add_nodes(edit nodes: List<Node>, root: Value, sorts_members: Bool) {
   from root
 
   var id = nodes.size
@@ -109,6 +121,11 @@ fn add_nodes(edit nodes: List<Node>, root: Value) {
       }
 
       nodes.push(node)
+    }
+
+    if sorts_members and parent.value is :object(_) {
+      first_child = nodes[id].first_child
+      nodes[first_child..].sort_by(member => member.name)
     }
 
     id += 1
@@ -137,18 +154,13 @@ fn digit_count(number: Size) -> Size {
 // A shape's key is the value's JSON with each child's shape in place of the child. Keys are
 // compared in full, so two values can't be confused as they could by a hash. Returns how many
 // shapes there are.
-fn find_shapes(edit nodes: [Node], ignores_member_order: Bool) -> Size {
+fn find_shapes(edit nodes: [Node]) -> Size {
   var shapes = Map<Text, Shape>(), key = ""
   for id in reverse 0..nodes.size {
     key.clear()
     node = nodes[id]
-    children = nodes[node.first_child..node.first_child + node.value.children().size]
-    size = if ignores_member_order and node.value is :object(_) {
-      write_key(edit key, node.value, children.sorted_by(member => member.name))
-    } else {
-      write_key(edit key, node.value, children)
-    }
-
+    count = node.value.children().size
+    size = write_key(edit key, node.value, nodes[node.first_child..node.first_child + count])
     unused = shapes.size
     nodes[id].shape = shapes.get_or_insert(key, unused)
     nodes[id].size = size

@@ -142,7 +142,7 @@ fn Plan.choose_arrival(
     @slots.push(Slot {
       parent: id,
       before: none,
-      after: node.first_child + at,
+      after: node.first_child + outline.child_index(node, at),
       fate: :included,
       inside: @slots[id].inside,
       old_place: at,

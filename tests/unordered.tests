@@ -76,6 +76,30 @@ test "a value that reappears with its members shuffled is moved or copied" {
     == `[{"op":"move","from":"/p","path":"/q"},{"op":"replace","path":"/q/n","value":2}]`
 }
 
+// Lists of digits have no rare parts, so only their order can tell them apart.
+test "values with no rare parts are moved and edited, though the members around them are shuffled" (
+  seed: u64,
+) {
+  var rng = random.new(seed)
+  digits = List.filled_by(8, _ => List.filled_by(200, _ => "{rng.below(10)}").join(","))
+  before = List.filled_by(8, at => "\"k{at}\":\{\"a\":[0,{digits[at]}]\}")
+  after = List.filled_by(8, at => "\"k{at}\":\{\"b\":[1,{digits[at]}]\}")
+  (held, wanted) = (parsed("\{{before.join(",")}\}"), parsed("\{{after.join(",")}\}"))
+  expect sent(shuffled(edit rng, held), shuffled(edit rng, wanted)).json().size
+    == pathpatch.diff(held, wanted).json().size
+}
+
+test "a value that's sent keeps its order, and what's copied into it goes last" {
+  expect received(`{"p":D}`, `{"q":{"z":1,"m":D,"a":2,"y":3},"p":D}`)
+    == parsed(`{"p":D,"q":{"z":1,"a":2,"y":3,"m":D}}`)
+}
+
+test "members are edited in the receiver's order" {
+  expect changes(`{"z":1,"t":[D,D],"a":1,"m":1}`, `{"a":2,"m":2,"t":[D,D],"z":2}`)
+    == `[{"op":"replace","path":"/z","value":2},{"op":"replace","path":"/a","value":2},`
+      + `{"op":"replace","path":"/m","value":2}]`
+}
+
 test "a document that's shuffled and wrapped isn't sent again" {
   before = `{"a":[D,D,D],"b":[T,T,T]}`
   after = `[{"b":[T,T,T],"a":[D,{"draft":1,"title":T},D]}]`
