@@ -43,20 +43,23 @@ fn expect_no_long_edits(patch: Patch, before: Value, after: Value, path: [Text],
 }
 
 test "the edits in a subtree are never longer than replacing it" (seed: u64, with_tests: Bool) {
+  ignore_member_order = each(false, true)
   var rng = random.new(seed)
   for _ in 0..pairs_per_seed {
-    (before, after) = samples.random_pair(edit rng)
-    patch = pathpatch.diff(before, after, with_tests)
+    (before, after) = samples.random_pair(edit rng, is_shuffled: ignore_member_order)
+    patch = pathpatch.diff(before, after, with_tests, ignore_member_order)
     expect patch.json().size <= encoded_size(replacement([], before, after, with_tests))
     expect_no_long_edits(patch, before, after, [], with_tests)
   }
 }
 
 test "a tested patch never destroys or spreads a value that its sender didn't expect" (seed: u64) {
+  ignore_member_order = each(false, true)
   var rng = random.new(seed)
   for _ in 0..pairs_per_seed {
-    (before, after) = samples.random_pair(edit rng)
-    patch = pathpatch.diff(before, after, with_tests: true)
+    (before, after) = samples.random_pair(edit rng, is_shuffled: ignore_member_order)
+    patch =
+      pathpatch.diff(before, after, with_tests: true, ignore_member_order: ignore_member_order)
     for _ in 0..10 {
       // The receiver has one value that the sender has never seen.
       :add(path, _, _) = samples.random_operation(edit rng, before) else continue

@@ -94,10 +94,14 @@ test "a tested patch destroys nothing unexpected, however the receiver differs" 
   seed: u64,
   may_change_types: Bool,
 ) {
+  ignore_member_order = each(false, true)
   var rng = random.new(seed)
   for _ in 0..5 {
-    (before, after) = samples.random_pair(edit rng)
-    patch = Patch.parse(pathpatch.diff(before, after, with_tests: true).json())
+    (before, after) = samples.random_pair(edit rng, is_shuffled: ignore_member_order)
+    patch = Patch.parse(
+      pathpatch.diff(before, after, with_tests: true, ignore_member_order: ignore_member_order)
+        .json()
+    )
 
     // A difference is kept only if the patch overlooks it, so that those pile up.
     var held = copy before, got = copy after

@@ -142,14 +142,16 @@ fn maybe_wrapped(edit rng: Rng, document: Value) -> Value {
 }
 
 test "a patch doesn't send a long value that's anywhere in the old document" (seed: u64) {
+  ignore_member_order = each(false, true)
   var rng = random.new(seed)
   for _ in 0..10 {
-    (first, second) = samples.random_pair(edit rng)
+    (first, second) = samples.random_pair(edit rng, is_shuffled: ignore_member_order)
     before = maybe_wrapped(edit rng, lengthened(first))
     after = maybe_wrapped(edit rng, lengthened(second))
 
     // A document that's just a string has no place to keep a copy of itself.
     held = before.children().flat_map(child => long_values(child))
-    expect sent_values(pathpatch.diff(before, after)).filter(sent => held.has(sent)) == []
+    patch = pathpatch.diff(before, after, ignore_member_order: ignore_member_order)
+    expect sent_values(patch).filter(sent => held.has(sent)) == []
   }
 }

@@ -135,10 +135,11 @@ pub fn sorted_json(document: Value) -> Text {
 }
 
 // Returns two documents, which are usually related.
-pub fn random_pair(edit rng: Rng) -> (Value, Value) {
+pub fn random_pair(edit rng: Rng, is_shuffled: Bool = false) -> (Value, Value) {
   var first = random_value(edit rng, 3)
   while first.json().size < 200 and rng.below(10) > 0 { first = random_value(edit rng, 3) }
   var second = if rng.below(8) == 0 { random_value(edit rng, 3) } else { mutated(edit rng, first) }
   while rng.below(2) == 0 { second = with_edited_move(edit rng, second) }
+  if is_shuffled { second = shuffled(edit rng, second) }
   if rng.below(2) == 0 { (first, second) } else { (second, first) }
 }

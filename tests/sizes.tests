@@ -159,10 +159,11 @@ test "no subtree's edits are longer than replacing it, in a list or out of one" 
   seed: u64,
   with_tests: Bool,
 ) {
+  ignore_member_order = each(false, true)
   var rng = random.new(seed)
   for _ in 0..20 {
-    (before, after) = samples.random_pair(edit rng)
-    patch = pathpatch.diff(before, after, with_tests)
+    (before, after) = samples.random_pair(edit rng, is_shuffled: ignore_member_order)
+    patch = pathpatch.diff(before, after, with_tests, ignore_member_order)
     top: Path = if patch.operations is [:copy([], path, _), ..] { path } else { [] }
     expect_no_long_edits(replayed(before, patch, with_tests), after, top, with_tests)
   }

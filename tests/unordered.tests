@@ -150,8 +150,8 @@ test "a patch makes the new document apart from order, and its undo exactly the 
 ) {
   var rng = random.new(seed)
   for _ in 0..20 {
-    (before, after) = samples.random_pair(edit rng)
-    patch = sent(before, shuffled(edit rng, after), with_tests)
+    (before, after) = samples.random_pair(edit rng, is_shuffled: true)
+    patch = sent(before, after, with_tests)
     applied = pathpatch.apply(before, patch)
     expect sorted_json(applied.document) == sorted_json(after)
     expect pathpatch.apply(applied.document, applied.undo).document == before
