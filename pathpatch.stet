@@ -42,14 +42,30 @@ pub fn diff(
   ignore_member_order: Bool = false,
 ) -> Patch {
   claim after_all(before, result.operations) is some(reached)
-    and if ignore_member_order {
-      differ_only_in_order(reached, after)
-    } else {
-      identical(reached, after)
-    }
-
+    and stands_for(reached, after, ignore_member_order)
   claim if with_tests {
     every receiver: Value { drops_only_tested_values(receiver, result.operations) }
+  }
+
+  checked_diff(before, after, with_tests, ignore_member_order).0
+}
+
+// True if `held` is the document that's wanted: exactly, or else apart from the order of members.
+pub spec fn stands_for(held: Value, wanted: Value, ignore_member_order: Bool) -> Bool {
+  if ignore_member_order { differ_only_in_order(held, wanted) } else { identical(held, wanted) }
+}
+
+// Returns the patch of `diff`, and the document that it gives.
+fn checked_diff(
+  before: Value,
+  after: Value,
+  with_tests: Bool,
+  ignore_member_order: Bool,
+) -> (Patch, Value) {
+  claim identical(after_all(before, result.0.operations), some(result.1))
+  claim stands_for(result.1, after, ignore_member_order)
+  claim if with_tests {
+    every receiver: Value { drops_only_tested_values(receiver, result.0.operations) }
   }
 
   generated = generating.generate(before, after, with_tests, ignore_member_order)
@@ -65,10 +81,12 @@ pub fn diff(
   }
 
   if with_tests and not is_guarded(generated.operations) { panic("a generated patch lacks a test") }
-  generated
+  (generated, applied.document)
 }
 
 fn are_same(a: Value, b: Value, ignore_member_order: Bool) -> Bool {
+  claim result == stands_for(a, b, ignore_member_order)
+
   if ignore_member_order { a.equals_in_any_order(b) } else { a == b }
 }
 
@@ -110,14 +128,21 @@ pub fn apply_in_place(edit document: Value, changes: Patch) -> Patch fails Failu
 // Returns the SHA-256 of the document's JSON, as 64 lowercase hex digits.
 pub fn fingerprint(document: Value) -> Fingerprint { fingerprints.fingerprint(document) }
 
-// Returns the operations of `diff(before, after)`, sealed with the fingerprints of both documents.
-pub fn diff_sealed(before: Value, after: Value) -> SealedPatch {
-  claim leads(result, before, after)
+// Returns the operations of `diff`, sealed with the fingerprints of `before` and of what they give.
+//
+// With `ignore_member_order`, what they give may not have the fingerprint of `after`. So make the
+// next patch from what this one gives, as a history does.
+pub fn diff_sealed(before: Value, after: Value, ignore_member_order: Bool = false) -> SealedPatch {
+  claim after_all(before, result.operations) is some(reached)
+    and leads(result, before, reached)
+    and stands_for(reached, after, ignore_member_order)
 
+  (edits, reached) =
+    checked_diff(before, after, with_tests: false, ignore_member_order: ignore_member_order)
   SealedPatch {
     before: fingerprint(before),
-    after: fingerprint(after),
-    operations: diff(before, after).operations,
+    after: fingerprint(reached),
+    operations: edits.operations,
   }
 }
 

@@ -1,6 +1,6 @@
 // Checks patches that ignore the order of members.
 
-import pathpatch { Operation, Patch, Value }
+import pathpatch { Operation, Patch, SealedPatch, Value, diff_sealed, fingerprint }
 import random
 import ./samples { shuffled, sorted_json }
 
@@ -161,5 +161,26 @@ test "a patch makes the new document apart from order, and its undo exactly the 
       _ = pathpatch.apply_in_place(edit document, Patch { operations: [operation] })
       expect_nothing_for_order(operation, document, with_tests)
     }
+  }
+}
+
+test "a sealed patch is the same as without the option, if no member is out of order" {
+  (before, after) = (parsed("D"), parsed(`{"title":T,"draft":2}`))
+  expect diff_sealed(before, after, ignore_member_order: true) == diff_sealed(before, after)
+}
+
+test "a seal names the document that its patch gives, in the receiver's order" (seed: u64) {
+  var rng = random.new(seed)
+  for _ in 0..10 {
+    (before, after) = samples.random_pair(edit rng, is_shuffled: true)
+    patch = SealedPatch.parse(diff_sealed(before, after, ignore_member_order: true).json())
+    expect patch.operations == sent(before, after).operations
+    applied = pathpatch.apply_sealed(before, patch)
+    expect sorted_json(applied.document) == sorted_json(after)
+    expect pathpatch.apply_sealed(applied.document, applied.undo).document == before
+
+    same = fingerprint(before)
+    expect diff_sealed(before, shuffled(edit rng, before), ignore_member_order: true)
+      == SealedPatch { before: same, after: same, operations: [] }
   }
 }
