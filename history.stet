@@ -9,6 +9,7 @@ part of pathpatch
 // The current document, and the versions before its latest changes.
 pub type History {
   count: Size,
+  ignores_member_order: Bool,
   oldest: Value,
   changes: Deque<Change>,
   current: Value,
@@ -31,11 +32,20 @@ pub type History {
 type Change { before: Fingerprint, edits: Patch }
 
 // Starts a history that remembers the latest `count` changes.
-pub fn History.new(take document: Value, count: Size) -> History {
+//
+// With `ignore_member_order`, it holds each document as its receivers do, so the members may be in
+// another order than they were recorded in.
+pub fn History.new(
+  take document: Value,
+  count: Size,
+  ignore_member_order: Bool = false,
+) -> History {
   claim identical(result.versions, [old document]) and result.count == count
+  claim result.ignores_member_order == ignore_member_order
 
   History {
     count,
+    ignores_member_order: ignore_member_order,
     versions: proof_only([document]),
     oldest: document,
     changes: Deque(),
@@ -51,25 +61,33 @@ pub fn History.document(self) -> read Value { @current }
 pub fn History.fingerprint(self) -> Fingerprint { @current_fingerprint }
 
 // Makes a document current, and returns the sealed patch from the one before. If they're the same,
-// the patch has no operations, and doesn't count as a change. It may panic as `diff` does.
-pub fn History.record(edit self, take document: Value) -> SealedPatch {
-  spec all = old @versions + if old document == old @current { [] } else { [old document] }
+// or differ only in an order that's ignored, the patch has no operations, and doesn't count as a
+// change. It may panic as `diff` does.
+pub fn History.record(edit self, document: Value) -> SealedPatch {
+  spec is_change = not stands_for(old @current, document, old @ignores_member_order)
+  spec dropped = max(0, (old @versions).size - old @count)
 
-  claim identical(@versions, all[max(0, all.size - @count - 1)..]) and @count == old @count
-  claim identical(@document(), old document) and @fingerprint() == result.after
+  claim if is_change {
+    identical(@versions, (old @versions + [@current])[dropped..])
+  }
+
+  claim if not is_change { identical(self, old self) and result.operations.is_empty() }
+  claim @count == old @count and @ignores_member_order == old @ignores_member_order
+  claim stands_for(@document(), document, @ignores_member_order) and @fingerprint() == result.after
   claim leads(result, old @current, @current)
 
-  if document == @current { return @unchanged() }
-  edits = diff(@current, document)
+  if are_same(@current, document, @ignores_member_order) { return @unchanged() }
+  (edits, reached) =
+    checked_diff(@current, document, with_tests: false, ignore_member_order: @ignores_member_order)
   sent = SealedPatch {
     before: @current_fingerprint,
-    after: fingerprint(document),
+    after: fingerprint(reached),
     operations: edits.operations,
   }
 
   @changes.push_back(Change { before: sent.before, edits })
-  @versions = proof_only(@versions + [document])
-  @current = document
+  @versions = proof_only(@versions + [reached])
+  @current = reached
   @current_fingerprint = sent.after
   if @changes.size > @count {
     replay(edit @oldest, @changes.remove(0))
@@ -89,10 +107,29 @@ pub fn History.patch_from(self, version: Str) -> SealedPatch? {
 
   if version == @current_fingerprint { return @unchanged() }
   for at, change in @changes {
-    if change.before == version { return diff_sealed(@version_before(at), @current) }
+    if change.before == version { return @catch_up(@version_before(at)) }
   }
 
   none
+}
+
+fn History.catch_up(self, held: Value) -> SealedPatch {
+  claim leads(result, held, @current)
+
+  // Each receiver has to end with exactly the current document, or it would refuse the next patch.
+  // So order is only ignored here if the members come out in the right order anyway.
+  if @ignores_member_order {
+    (edits, reached) = checked_diff(held, @current, with_tests: false, ignore_member_order: true)
+    if reached == @current {
+      return SealedPatch {
+        before: fingerprint(held),
+        after: @current_fingerprint,
+        operations: edits.operations,
+      }
+    }
+  }
+
+  diff_sealed(held, @current)
 }
 
 fn History.unchanged(self) -> SealedPatch {

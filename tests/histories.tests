@@ -107,3 +107,85 @@ test "a history agrees with a list of whole documents" (seed: u64, count: Count)
     }
   }
 }
+
+// In these tests, T stands for a long string.
+fn report(text: Str) -> Value {
+  Value.parse(text.replace("T", `"A long report that we'd rather not send twice"`))
+}
+
+fn unordered_history(first: Str, count: Size) -> History {
+  History.new(report(first), count, ignore_member_order: true)
+}
+
+test "a history that ignores member order catches a receiver up with one operation" {
+  first = `{"title":T,"draft":1}`
+  var history = unordered_history(first, 2)
+  form = each(`{"title":T,"draft":#}`, `{"draft":#,"title":T}`)
+  for draft in ["2", "3"] { _ = history.record(report(form.replace("#", draft))) }
+  patch = patch_from(history, report(first))
+  expect patch.operations.size == 1
+  expect pathpatch.apply_sealed(report(first), patch).document == report(`{"title":T,"draft":3}`)
+}
+
+test "an order that's ignored isn't a change, but another spelling of a number is" {
+  (first, second) = (`{"title":T,"draft":1}`, `{"title":T,"draft":2}`)
+  var history = unordered_history(first, 1)
+  _ = history.record(report(second))
+  expect history.record(report(`{"draft":2,"title":T}`))
+    == diff_sealed(report(second), report(second))
+  expect history.document() == report(second)
+  expect history.patch_from(fingerprint(report(first))) is not none
+
+  _ = history.record(report(`{"draft":2.0,"title":T}`))
+  expect history.document() == report(`{"title":T,"draft":2.0}`)
+  expect history.patch_from(fingerprint(report(first))) is none
+}
+
+test "a receiver that missed a member's removal and return gets the order that the rest have" {
+  first = `{"by":"ann","title":T}`
+  var history = unordered_history(first, 2)
+  for text in [`{"title":T}`, first] { _ = history.record(report(text)) }
+  expect history.document() == report(`{"title":T,"by":"ann"}`)
+  patch = patch_from(history, report(first))
+  expect patch.operations.size == 1
+  expect pathpatch.apply_sealed(report(first), patch).document == history.document()
+}
+
+test "receivers of a history that ignores member order all hold its document" (
+  seed: u64,
+  count: Count,
+) {
+  var rng = random.new(seed)
+
+  // What a receiver of each patch has held.
+  var all: List<Value> = [samples.random_pair(edit rng).0]
+  var history = History.new(all[0], count, ignore_member_order: true)
+  for _ in 0..12 {
+    previous = copy all[all.size - 1]
+    source: Value = match rng.below(6) {
+      0 => previous
+      1 | 2 => all[rng.below(all.size)]
+      3 => :list([previous])
+      else => samples.mutated(edit rng, previous)
+    }
+
+    next = samples.shuffled(edit rng, source)
+    sent = history.record(next)
+    expect sent == diff_sealed(previous, next, ignore_member_order: true)
+    current = pathpatch.apply_sealed(previous, sent).document
+    expect samples.sorted_json(current) == samples.sorted_json(next)
+    expect history.document() == current and history.fingerprint() == fingerprint(current)
+    if samples.sorted_json(next) != samples.sorted_json(previous) { all.push(current) }
+
+    for held in all {
+      if all.last_items(count + 1).has(held) {
+        patch = patch_from(history, held)
+        expect pathpatch.apply_sealed(held, patch).document == current
+        unordered = diff_sealed(held, current, ignore_member_order: true)
+        if unordered.after == patch.after { expect patch == unordered }
+      } else {
+        expect history.patch_from(fingerprint(held)) is none
+      }
+    }
+  }
+}
