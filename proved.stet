@@ -1,7 +1,7 @@
 // Rules that span several calls. Each function makes the real calls, and is proved to return true.
 
 import ./core/applying { carries_readable_values, what_applies_stays_readable }
-import ./core/value { fits }
+import ./core/value { differ_only_in_order, fits }
 import ./pathpatch {
   Patch, SealedPatch, Value, apply, apply_in_place, apply_sealed, apply_sealed_in_place,
   diff_sealed, fingerprint,
@@ -60,6 +60,16 @@ pub fn a_sealed_patch_goes_there_and_back(before: Value, after: Value) -> ProofO
   spec reached = applied.document
   undone = apply_sealed(applied.document, applied.undo) catch _ { return proof_only(false) }
   proof_only(identical(reached, after) and identical(undone.document, before))
+}
+
+pub fn ignoring_order_never_breaks_a_seal(before: Value, after: Value) -> ProofOnly<Bool> {
+  claim result
+
+  patch = diff_sealed(before, after, ignore_member_order: true)
+  applied = apply_sealed(before, patch) catch _ { return proof_only(false) }
+  spec reached = applied.document
+  undone = apply_sealed(applied.document, applied.undo) catch _ { return proof_only(false) }
+  proof_only(differ_only_in_order(reached, after) and identical(undone.document, before))
 }
 
 pub fn a_change_is_not_made_twice_in_a_row(original: Value, patch: SealedPatch) -> ProofOnly<Bool> {

@@ -189,6 +189,13 @@ fn Members.agrees(self, other: Members, numbers: Numbers) -> Bool {
   }
 
   for at, name in @names {
+    invariant every done in 0..at {
+      match numbers {
+        :by_value => has_alike(other, @names[done], @values[done])
+        :by_spelling => has_in_any_order(other, @names[done], @values[done])
+      }
+    }
+
     other_at = positions.get(name) else return false
     if not @values[at].agrees(other.values[other_at], numbers) { return false }
   }

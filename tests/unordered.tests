@@ -132,6 +132,15 @@ test "a shuffled document needs no operations" (seed: u64, with_tests: Bool) {
   expect sent(document, shuffled(edit rng, document), with_tests).operations == []
 }
 
+test "two documents are equal in any order just if they're equal once sorted" (seed: u64) {
+  var rng = random.new(seed)
+  for _ in 0..20 {
+    (first, second) = samples.random_pair(edit rng, is_shuffled: true)
+    expect first.equals_in_any_order(second) == (sorted_json(first) == sorted_json(second))
+    expect first.equals_in_any_order(shuffled(edit rng, first))
+  }
+}
+
 // Expects that the operation doesn't move a member within its object, and only has a position if
 // the patch has tests. Then that has to put a member last.
 fn expect_nothing_for_order(operation: Operation, patched: Value, with_tests: Bool) {
