@@ -21,6 +21,7 @@ Add it to your program with `stet add DIR local/pathpatch`, where DIR is this fo
 |-|-|
 | `diff(before, after)` | Returns a `Patch`. It moves or copies a subtree that reappears, even with edits, and replaces a subtree whole when that's shorter than the edits inside it. |
 | `diff(before, after, with_tests: true)` | The same, but the patch tests each value that it removes, overwrites, moves or copies, and won't add a member over one that exists. It doesn't test the rest, so it may not notice a shifted list, a repeat, or an object in place of a list. To refuse a repeat or the wrong version, send a sealed patch. |
+| `diff(before, after, ignore_member_order: true)` | Spends nothing on the order of an object's members, with tests or without. See "Ignoring member order". |
 | `apply(document, patch)` | Returns the new `document` and an `undo` patch. |
 | `apply_in_place(edit document, patch)` | Changes the document without copying it, and returns the undo patch. |
 | `Patch.parse(text)`, `patch.json()` | Read and write a patch. Its `operations` are a list that you can also inspect or build. |
@@ -31,7 +32,25 @@ Applying fails with a `Failure`, which has the operation's `index`, `kind` and `
 ## The format
 A patch is written as JSON Patch (RFC 6902). In Stet a path is a list of keys and indexes, such as `["users", "0", "name"]`.
 
-A `Value` keeps the order of members and the spelling of numbers, and patches reproduce both. For that, an add, a move or a copy may have a `"position"`, which says that a member is new and how many come before it. Other JSON Patch libraries should ignore it, and get the same document apart from member order. But then nothing stops a patch with tests from adding a member over one that exists. If your source shuffles members, sort both trees first, or the patch will reorder them too.
+A `Value` keeps the order of members and the spelling of numbers, and patches reproduce both. For that, an add, a move or a copy may have a `"position"`, which says that a member is new and how many come before it. Other JSON Patch libraries should ignore it, and get the same document apart from member order. But then nothing stops a patch with tests from adding a member over one that exists. If your source shuffles members, ignore their order, or the patch will reorder them too.
+
+## Ignoring member order
+If your documents come from a hash map or a database that writes members in a different order each time, pass `ignore_member_order: true` to `diff`, `diff_sealed` or `History.new`. It's off unless you ask. A receiver needs no option.
+
+    before = Value.parse(`{"title":"A long report that we'd rather not send twice","draft":1}`)
+    after = Value.parse(`{"by":"ann","draft":1,"title":"A long report that we'd rather not send twice"}`)
+
+    patch = pathpatch.diff(before, after, ignore_member_order: true)
+    Console.print(patch.json())  // [{"op":"add","path":"/by","value":"ann"}]
+
+- Two objects with the same names and values count as the same, at any depth, so one that reappears shuffled is still moved or copied. The order of a list's items and the spelling of a number still matter.
+- The patch gives your new document apart from member order, which `value.equals_in_any_order(other)` can check. Its undo still gives back exactly the old one.
+- Documents that differ only in member order give a patch with no operations. In a history, that isn't a change.
+- A new member goes last. It only has a `"position"` in a patch with tests, where that keeps it from overwriting a member.
+
+**A fingerprint still depends on member order.** So a seal's "after" is that of the document that the patch gives, which may not be `fingerprint(after)`, and your next sealed patch has to start from that document. A history does this for you, even with a count of 0. `history.document()` is in its receivers' order, so send that, and not your own copy, to one that needs the whole document. Without a history, apply each sealed patch to a copy of your own, and make the next from that.
+
+`patch_from` always leads to exactly `history.document()`. If ignoring order would end in another order, as when a member was removed and later came back last, it puts the members in order too.
 
 ## Sealed patches
 Messages get lost and repeated. A sealed patch has the fingerprints of the document that it applies to and of the one that it gives, so a receiver notices. A sender that keeps a history can then catch it up with one patch.
@@ -75,11 +94,11 @@ Messages get lost and repeated. A sealed patch has the fingerprints of the docum
 
 | Call | What it does |
 |-|-|
-| `diff_sealed(before, after)` | Returns a `SealedPatch`, with the fingerprints `before` and `after`, and the `operations` of `diff(before, after)`. |
+| `diff_sealed(before, after)` | Returns a `SealedPatch`, with the fingerprints `before` and `after`, and the `operations` of `diff(before, after)`. It can ignore member order too. |
 | `apply_sealed(document, patch)` | Returns the new `document` and an `undo` patch, which is sealed with the fingerprints swapped. |
 | `apply_sealed_in_place(edit document, patch)` | Changes the document without copying it, and returns that undo patch. |
 | `SealedPatch.parse(text)`, `patch.json()` | Read and write a list of the seal, `{"before":"…","after":"…"}`, and then the operations. `Patch.parse` refuses it, so nobody skips the check by accident. |
-| `History.new(document, count)` | Starts a history that remembers the latest `count` changes, which may be 0. |
+| `History.new(document, count)` | Starts a history that remembers the latest `count` changes, which may be 0. It can ignore member order too. |
 | `history.document()`, `history.fingerprint()` | Return the current document and its fingerprint. |
 | `history.record(document)` | Makes the document current, and returns the sealed patch from the one before. Recording the current document isn't a change. |
 | `history.patch_from(version)` | Returns the sealed patch from the version with that fingerprint to the current one. It knows the current document and the one before each change that it remembers. For any other text it returns none, and you send the whole document. |
@@ -113,15 +132,15 @@ Which values are the same is a guess, made by their parts. A part is an item, or
 
 A wrong guess only makes the patch longer. The rule has these limits:
 - A value that's lost half of its bytes, or has doubled, isn't matched, though its long parts may be. Nor does a string that was edited count as shared.
-- Values with no rare parts, such as several lists of digits, are matched in order. That goes wrong if they've been shuffled, or some have come or gone.
+- Values with no rare parts, such as several lists of digits, are matched in order. That goes wrong if they've been shuffled, or some have come or gone. If member order is ignored, members are taken in the order of their names.
 - A changed part that happens to be what another value had can mislead it.
 - It doesn't look for an edited copy of a value that stays, and may miss a value that's both edited and wrapped where it stands.
 - A patch with tests sends the new value too if it replaces the document's top level around it.
 
 ## Sizes
-Between two 15 MB lists of 200,000 records, 1% of them edited, `diff` took 0.6 s, and applying its 99 KB patch in place took 2 ms. Renaming and editing each of 5,000 lists in a 3 MB document took `diff` 1.6 s, since a patch with such moves is also planned without them. Each insertion or removal takes time in proportion to the length of its list or object, about 1 ms at 200,000 members, and `diff` pays that too. So many of them in one place are slow: adding or removing 100,000 of 200,000 members takes about a minute, and shuffling an object of 40,000 takes 15 s.
+Between two 15 MB lists of 200,000 records, 1% of them edited, `diff` took 0.6 s, and applying its 99 KB patch in place took 2 ms. Renaming and editing each of 5,000 lists in a 3 MB document took `diff` 1.6 s, since a patch with such moves is also planned without them. Each insertion or removal takes time in proportion to the length of its list or object, about 1 ms at 200,000 members, and `diff` pays that too. So many of them in one place are slow: adding or removing 100,000 of 200,000 members takes about a minute, and shuffling an object of 40,000 takes 15 s. With member order ignored, a shuffled object of 50,000 records takes `diff` 0.5 s.
 
-Applying a sealed patch writes and hashes the whole document twice, so a small one took 0.1 to 0.3 s on a 6 MB document. A history holds two documents, its oldest and its current one, and the patch for each change that it remembers. `patch_from` replays those on a copy of the oldest, and then calls `diff`, so if many receivers ask for one version, keep its answer until the next change.
+Applying a sealed patch writes and hashes the whole document twice, so a small one took 0.1 to 0.3 s on a 6 MB document. A history holds two documents, its oldest and its current one, and the patch for each change that it remembers. `patch_from` replays those on a copy of the oldest, and then calls `diff`, twice if it can't ignore member order after all, so if many receivers ask for one version, keep its answer until the next change.
 
 A patch can't nest a document more than 9,998 deep. To check that, an operation looks through the value that it adds, drops, or moves to another level.
 
@@ -135,13 +154,14 @@ These hold for every document and patch, in any call that doesn't panic, as one 
 - The undo patch always applies to the patched document, and gives back exactly the original (proved.stet).
 - A document that's within the limit on nesting stays within it, and an operation on it is refused for its depth only if the result would be past the limit. An undo patch never carries a value that's nested more than 9,998 deep.
 - A sealed patch applies only to a document with its "before" fingerprint, and gives only one with its "after". Otherwise the document is left exactly as it was, and the failure is the one in the table above.
-- A sealed patch that's generated from two documents turns the first into exactly the second. The undo of any sealed patch applies to its result, and gives back exactly the original.
+- A sealed patch that's generated from two documents turns the first into exactly the second, apart from member order if that's ignored. The undo of any sealed patch applies to its result, and gives back exactly the original.
 - A sealed patch whose fingerprints differ fails as a repeat if it's applied twice in a row.
 - A history knows the fingerprints of its current document and of the one before each of its latest `count` changes, and no other text. Its patch for one turns the remembered document with that fingerprint into exactly the current one. The patch from `record` does the same for the previous document.
+- After `record`, the current document is the one that you gave, apart from member order if the history ignores that. If it was so already, the patch has no operations, and the history is left as it was.
 
 ## What's checked on every call
 The generator isn't proved, so `diff` checks its patch before returning it, and panics if a check fails. `diff_sealed` and a history call it, so what's proved of their patches rests on these checks.
-- It applies the patch to the old document. The tests have to pass, and the result has to be exactly the new document.
+- It applies the patch to the old document. The tests have to pass, and the result has to be exactly the new document, apart from member order if that's ignored.
 - With tests, each operation that could remove or overwrite a value has to come right after a test of its path, or have a position that makes it an insertion. It's proved that such a patch destroys only values that match its tests, whatever document it's applied to.
 
 ## What's only tested
@@ -149,6 +169,7 @@ The generator isn't proved, so `diff` checks its patch before returning it, and 
 - That a patch, sealed or plain, or a document reads back from its JSON unchanged, including at the limit on nesting, and that a bad seal is refused.
 - That a fingerprint is the SHA-256 of the text that's described above. The proofs only use that a document always has the same one. That two documents don't share one is assumed of SHA-256.
 - That a sealed patch has the operations of the plain one, and that a history's patch is the one that `diff_sealed` gives.
+- That with member order ignored, `diff` spends no operation on it, puts new members last, finds shuffled values, and takes under 5 seconds on 50,000 shuffled records.
 - That a small sealed patch applies to a 6 MB document in under a second, and that a history doesn't keep a document for each change.
 - That `diff` passes its own checks, and finds moves and copies, with edits or without.
 - That no subtree's edits are longer than replacing it, in lists as well as objects, and that a move and edits are never longer than sending the value. A patch isn't always the shortest possible.
