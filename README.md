@@ -153,16 +153,18 @@ These hold for every document and patch, in any call that doesn't panic, as one 
 - A patch fails only if one of its operations can't be applied, passes the limit on nesting, or is a test that doesn't match. The failure has the index, kind and path of the first such operation.
 - The undo patch always applies to the patched document, and gives back exactly the original (proved.stet).
 - A document that's within the limit on nesting stays within it, and an operation on it is refused for its depth only if the result would be past the limit. An undo patch never carries a value that's nested more than 9,998 deep.
-- A sealed patch applies only to a document with its "before" fingerprint, and gives only one with its "after". Otherwise the document is left exactly as it was, and the failure is the one in the table above.
-- A sealed patch that's generated from two documents turns the first into exactly the second, apart from member order if that's ignored. The undo of any sealed patch applies to its result, and gives back exactly the original.
-- A sealed patch whose fingerprints differ fails as a repeat if it's applied twice in a row.
-- A history knows the fingerprints of its current document and of the one before each of its latest `count` changes, and no other text. Its patch for one turns the remembered document with that fingerprint into exactly the current one. The patch from `record` does the same for the previous document.
-- After `record`, the current document is the one that you gave, apart from member order if the history ignores that. If it was so already, the patch has no operations, and the history is left as it was.
+- A sealed patch applies only to a document with its "before" fingerprint, and gives only one with its "after". Otherwise the document is left exactly as it was, and the failure is the one in the table under "Sealed patches".
+- The undo of a sealed patch applies to its result, and gives back exactly the original.
+- If a sealed patch's two fingerprints differ, applying it a second time in a row fails as a repeat.
+- A history knows the fingerprint of its current document, and of the one before each of its latest `count` changes. It knows no others.
+- Recording the document that's already current gives a patch with no operations, and leaves the history as it was. If the history ignores member order, so does recording it in another order.
 
 ## What's checked on every call
-The generator isn't proved, so `diff` checks its patch before returning it, and panics if a check fails. `diff_sealed` and a history call it, so what's proved of their patches rests on these checks.
-- It applies the patch to the old document. The tests have to pass, and the result has to be exactly the new document, apart from member order if that's ignored.
-- With tests, each operation that could remove or overwrite a value has to come right after a test of its path, or have a position that makes it an insertion. It's proved that such a patch destroys only values that match its tests, whatever document it's applied to.
+The generator isn't proved. So `diff`, `diff_sealed` and a history try each patch before they return it, and panic if it's wrong. It's proved that a patch that they do return keeps these rules:
+- It applies to the old document, and gives exactly the new one, apart from member order if that's ignored. If it's sealed, its seal fits.
+- The patch from `record` turns the previous document into exactly the current one. That's the document that you recorded, apart from member order if that's ignored.
+- The patch from `patch_from` turns the version that you named into exactly the current document.
+- A patch with tests destroys only values that match its tests, whatever document it's applied to. But a test only sees a value, so if the receiver's list has shifted, the patch may overwrite an equal value in another record.
 
 ## What's only tested
 - That core/meaning/ says what the RFC does, and that a failure has the right reason. Both are compared with a plain model.
@@ -171,6 +173,6 @@ The generator isn't proved, so `diff` checks its patch before returning it, and 
 - That a sealed patch has the operations of the plain one, and that a history's patch is the one that `diff_sealed` gives.
 - That with member order ignored, `diff` spends no operation on it, puts new members last, finds shuffled values, and takes under 5 seconds on 50,000 shuffled records.
 - That a small sealed patch applies to a 6 MB document in under a second, and that a history doesn't keep a document for each change.
-- That `diff` passes its own checks, and finds moves and copies, with edits or without.
+- That `diff` passes its own checks, so that it doesn't panic, and that it finds moves and copies, with edits or without.
 - That no subtree's edits are longer than replacing it, in lists as well as objects, and that a move and edits are never longer than sending the value. A patch isn't always the shortest possible.
 - That a patch with tests doesn't move or copy a value that its sender didn't expect. That holds only if the receiver has lists and objects where the sender does, since a path can't tell an index from a name.
