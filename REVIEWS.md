@@ -37,3 +37,34 @@ README.md or NOTES.md names each of these gaps. I tried them, and they could hur
 - **A stranger's patch can fill memory.** 22 copies, in 793 bytes, turn `[0]` into 16 MB, and each further one doubles it.
 
 A few random patches had a move of a list's item to its own index, which only wastes about 40 bytes.
+
+## 2027-01-07, a second review, at 67f0dca
+The code is the same as above, so those three bugs are still open. Tried, through a caller built with `stet build`:
+- 31,500 random pairs with long strings that are moved, copied, wrapped and unwrapped. No patch without tests sent one of them again.
+- 15,000 patches with member order ignored, plain and with tests, on a receiver whose members are in another order than the sender's. Each gave the right document.
+- 60,000 pairs against the package as it was before that option. The patches are the same, and take the same time.
+- Objects at the limit on nesting, through histories, seals and `json.Tree`, in `tasks.isolated` too. Its memory limit does stop a patch that keeps doubling the document.
+- Malformed operations, huge indexes and exponents, and text that looks like half a surrogate pair.
+- Flags, grids, seat maps, chains and trees, and lists that are split, merged or paged.
+
+No patch gave a wrong document, no undo failed, and nothing panicked. Both bugs are in time. Times for applying include `Patch.parse`.
+
+### Bugs
+**1. With member order ignored, a patch that only replaces values takes a receiver minutes.** This is the use that the option was made for: the sender's order changes each time, and the receiver keeps the order that it first got.
+- Input: an object of 400,000 records. Record i is `{"id":i,"name":"Product number i in the catalog","stock":5}`, and its name is the MD5 of i's digits, in hex. The receiver has them in order of i. The sender's old document has them shuffled, which costs an empty patch. Its new one has them shuffled again, with every stock 4. Apply `diff(old, new, ignore_member_order: true)` to the receiver's document.
+- Right: under a second. The patch is 400,000 replaces, and applies to the sender's own old document in 0.15 s. TICKET.md says that a receiver "applies these patches as it does any other", and README.md only warns of insertions and removals.
+- Seen: **applying took 107 s,** though the result is right. It takes 1.5 s at 50,000 records, and 25 s at 200,000. `diff` takes 4 s at 400,000, so the sender doesn't notice.
+
+**2. Flipping a few percent of a long list of flags takes about a minute each to generate, apply and undo.**
+- Input: start with x = 1. To draw, set x to x * 48271 % 2147483647. The old document is a list of 1,000,000 flags, each `true` if its draw is odd. Then draw once more for each flag, and flip it if x % 25 is 0. That flips 40,259, starting with items 22, 23, 32 and 65. No options.
+- Right: a second or so. No item comes or goes, so the warning about many insertions and removals doesn't cover it. I wrote the 40,259 replaces by hand, and they take 1.91 MB and apply in 16 ms. If the same items are set to `null`, `diff` takes 0.75 s.
+- Seen: **`diff` took 57 s, applying 51 s, and undoing 58 s.** The patch has 37,521 moves, and takes 1.83 MB.
+- Flipping 1% (x % 100) takes 14 s to diff and 15 s to apply, and that patch is longer than the replaces too. Lists of 0 and 1 do the same. So do records that repeat: changing the status of 50,000 of 500,000 seats takes 18 s and 15 s.
+
+### For the owner to decide
+README.md names each of these gaps. I tried them, and each sends a large value again.
+- **Dropping a row from a grid whose rows were edited.** In 500 rows of 500 random bits, flipping one in each row takes 22 KB. Dropping the first row as well takes 499 KB, of a 500 KB document.
+- **Keeping an edited copy.** Adding a copy of a list of 50,000 numbers, with one of them changed, takes 289 KB.
+- **Wrapping the document, with tests.** From that list to `{"data":…}` takes 578 KB, twice the document. Without tests it's 194 bytes.
+
+No page says how much memory `diff` needs. Between two unrelated grids of 2,000 by 2,000 numbers, 14 MB each, the caller used 3.5 GB, and `diff` took 48 s to decide on one replace. The same numbers in one flat list take 7 s.
