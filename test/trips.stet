@@ -1,0 +1,46 @@
+// What the scripts share: building large documents, and timing a patch's trip there and back.
+
+import pathpatch { Patch, Value }
+
+pub fn list(count: Size, item: fn(Size) -> Text) -> Text {
+  "[{List.filled_by(count, at => item(at)).join(",")}]"
+}
+
+pub fn object(count: Size, member: fn(Size) -> Text) -> Text {
+  "\{{List.filled_by(count, at => member(at)).join(",")}\}"
+}
+
+// Returns a patch as its sender writes it.
+pub fn generate(
+  title: Str,
+  before: Value,
+  after: Value,
+  time_limit: Duration,
+  with_tests: Bool = false,
+  ignore_member_order: Bool = false,
+) -> Text {
+  started = Clock.monotonic()
+  sent = pathpatch.diff(before, after, with_tests, ignore_member_order).json()
+  check_time("{title}: generating {sent.size} bytes", started, time_limit)
+  sent
+}
+
+// Applies a patch and its undo, each within the limit, and checks what they give.
+pub fn receive(title: Str, held: Value, sent: Str, wanted: Value, time_limit: Duration) {
+  var document = copy held
+  started = Clock.monotonic()
+  undo = pathpatch.apply_in_place(edit document, Patch.parse(sent))
+  check_time("{title}: applying", started, time_limit)
+  if document != wanted { panic("the patch made the wrong document") }
+
+  undoing = Clock.monotonic()
+  _ = pathpatch.apply_in_place(edit document, undo)
+  check_time("{title}: undoing", undoing, time_limit)
+  if document != held { panic("the undo patch made the wrong document") }
+}
+
+fn check_time(job: Str, started: MonotonicTime, limit: Duration) {
+  took = Clock.monotonic() - started
+  Console.print("{job} took {took.ms()} ms of {limit.ms()}")
+  if took >= limit { panic("that's too slow") }
+}
