@@ -178,3 +178,11 @@ test "a value that's edited isn't sent again, wherever it leaves and arrives" (
   expect sent(before, after, with_tests).size
     <= if with_tests { old_value.size + 1_000 } else { 600 }
 }
+
+test "a list isn't emptied item by item to make room for an edited value" {
+  with_tests = each(false, true)
+  other = list(30, at => "{-at}")
+  before = with_numbers("\{\"from\":[[0,N]],\"to\":{other}\}")
+  after = with_numbers(`{"from":[[-1]],"to":[[0,E]]}`)
+  expect sent(before, after, with_tests).size <= 600 + if with_tests { before.size } else { 0 }
+}
