@@ -5,8 +5,8 @@
 import ../core/patch { Patch }
 import ../core/value { Value }
 import ./costs { remove_cost, replace_cost }
-import ./outline { Outline }
-import ./plan { Lessons, Plan, Slot }
+import ./outline { NodeId, Outline }
+import ./plan { Lessons, Plan, Slot, SlotId }
 import ./relocating
 import ./script { Script }
 import ./sources { empty_fetch_cost }
@@ -147,14 +147,16 @@ fn learn(
   written: Script,
   edit costs: [Int],
 ) -> Bool {
-  var has_learned = false
+  // For each slot, how much shorter replacing it gets by relocating its parts, as the draft does.
+  var relocated_savings = Map<SlotId, Int>(), has_learned = false
   for id in reverse draft.order {
     slot = draft.slots[id]
     var is_unmeasured = false
     if slot.fate is :edited {
       var cost = replace_cost(outline, slot.old_id(), slot.new_id(), draft.with_tests)
       if written.written_costs.get(id) is some(resent) { cost = min(cost, resent) }
-      if not draft.with_tests { cost -= savings[slot.new_id() - outline.new_root] }
+      copied_saving = if draft.with_tests { 0 } else { savings[slot.new_id() - outline.new_root] }
+      cost -= max(copied_saving, relocated_savings.get(id) else 0)
       if cost < costs[id] {
         costs[id] = cost
         _ = lessons.not_edited.add((slot.old_id(), slot.new_id()))
@@ -177,6 +179,18 @@ fn learn(
       costs[id] = written.written_costs[id]
       _ = lessons.not_fetched.add(slot.new_id())
       has_learned = true
+    }
+
+    if slot.parent is some(parent) and parent != 0 {
+      saving = if slot.original is some(original) {
+        outline.nodes[slot.new_id()].size
+          - costs[id]
+          - staged_cost(outline, original, slot.new_id())
+      } else {
+        relocated_savings.get(id) else 0
+      }
+
+      if saving > 0 { relocated_savings.get_or_insert(parent, 0) += saving }
     }
 
     // The next round may relocate this value or its parts. While rounds are free, that's waited for
@@ -211,9 +225,8 @@ fn savings_by_copying(outline: Outline, margin: Size) -> List<Int> {
   for id in reverse root..outline.nodes.size {
     node = outline.nodes[id]
     if twins[node.shape] is some(twin) {
-      staged_cost =
-        2 * (empty_fetch_cost + spare_cost) + outline.nodes[twin].pointer_size + node.pointer_size
-      savings[id - root] = max(savings[id - root], node.size - staged_cost - margin)
+      saving = node.size - staged_cost(outline, twin, id) - margin
+      savings[id - root] = max(savings[id - root], saving)
     }
 
     // The whole document's parts can't be copied into it once it's overwritten.
@@ -223,4 +236,10 @@ fn savings_by_copying(outline: Outline, margin: Size) -> List<Int> {
   }
 
   savings
+}
+
+// Returns about what it takes to copy an old value to a spare place, and move it on from there.
+fn staged_cost(outline: Outline, old_id: NodeId, new_id: NodeId) -> Int {
+  pointer_sizes = outline.nodes[old_id].pointer_size + outline.nodes[new_id].pointer_size
+  2 * (empty_fetch_cost + spare_cost) + pointer_sizes
 }
