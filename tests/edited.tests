@@ -186,3 +186,10 @@ test "a list isn't emptied item by item to make room for an edited value" {
   after = with_numbers(`{"from":[[-1]],"to":[[0,E]]}`)
   expect sent(before, after, with_tests).size <= 600 + if with_tests { before.size } else { 0 }
 }
+
+test "an edited list isn't sent again when its items could be moved out one by one" {
+  records = list(200, at => "\{\"id\":{at},\"on\":{if at == 0 { "$" } else { "true" }}\}")
+  before = "\{\"to\":{list(30, at => "{-at}")},\"from\":{records.replace("$", "1")}\}"
+  after = "\{\"to\":{records.replace("$", "2")},\"from\":[[-1]]\}"
+  expect sent(before, after).size <= 600
+}
