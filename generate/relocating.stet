@@ -4,7 +4,7 @@ import ../core/value { max_document_depth }
 import ./costs { replace_cost }
 import ./likeness
 import ./outline { NodeId, Outline }
-import ./plan { Lessons, Plan, Relocation }
+import ./plan { Lessons, Plan, Relocation, Slot }
 import ./script { Script }
 import ./sources
 
@@ -31,7 +31,9 @@ pub fn propose(
     new_id = slot.after else continue
     if slot.fate is :edited | :written | :included and alike.get(new_id) is some(old_id) {
       holder = draft.slots[holders[old_id]]
-      has_left = holder.loses_old_value() or lessons.rules_out_editing(holder)
+      has_left = holder.loses_old_value()
+        or lessons.rules_out_editing(holder)
+        or (lessons.rules_out_editing(slot) and is_drained(outline, holder))
 
       // The old value arrives before its edits, so it has to be within the limit on nesting too.
       fits = depths[new_id] + heights[old_id] <= max_document_depth
@@ -56,6 +58,12 @@ pub fn propose(
   }
 
   if next.relocations.is_empty() { none } else { next }
+}
+
+// Returns true if a slot's edits leave less than half of its value. They may only look short
+// because another slot pays for moving the parts out.
+fn is_drained(outline: Outline, slot: Slot) -> Bool {
+  slot.fate is :edited and 2 * outline.nodes[slot.new_id()].size < outline.nodes[slot.old_id()].size
 }
 
 // Marks the old values that don't stay as they are, and the new ones that aren't there already. The
