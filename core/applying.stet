@@ -6,6 +6,7 @@ import ./change {
   Action, Outcome, Reason, Reversal, change, changed, dropped_by, leads_back, removal_is_added_back,
   reversal_reverses, take_back, what_a_change_drops,
 }
+import ./finder { Finder }
 import ./patch { Operation, Patch }
 import ./paths { Path, is_inside }
 import ./value { Value, are_alike, fits, is_within, value_at }
@@ -30,7 +31,7 @@ pub fn apply_in_place(edit document: Value, patch: Patch) -> Patch fails Failure
   claim if fails failure { stops_at(old document, patch.operations, failure) }
   claim fails == (after_all(old document, patch.operations) is none)
 
-  var undo = List<Operation>(), near = List<Size>()
+  var undo = List<Operation>(), search = Finder.new()
   for index, operation in patch.operations {
     invariant identical(
       after_all(document, patch.operations[index..]),
@@ -40,7 +41,7 @@ pub fn apply_in_place(edit document: Value, patch: Patch) -> Patch fails Failure
     invariant restores(undo.reversed(), document, old document)
 
     spec earlier = document
-    var steps = apply_operation(edit document, operation, edit near) catch reason {
+    var steps = apply_operation(edit document, operation, edit search) catch reason {
       roll_back(edit document, undo.reversed()) catch _ {
         prove false  // So a rollback can't end in this panic.
         panic("an undo operation always applies")
@@ -66,35 +67,34 @@ fn roll_back(edit document: Value, undo: [Operation]) fails Reason {
     succeeds and identical(document, original)
   }
 
-  var near = List<Size>()
-  for operation in undo { _ = apply_operation(edit document, operation, edit near) }
+  var search = Finder.new()
+  for operation in undo { _ = apply_operation(edit document, operation, edit search) }
 }
 
 // Returns the operations that undo this one, or fails and changes nothing.
 fn apply_operation(
   edit document: Value,
   operation: Operation,
-  edit near: List<Size>,
+  edit search: Finder,
 ) -> List<Operation> fails Reason {
   claim if succeeds { identical(after(old document, operation), some(document)) }
   claim if succeeds { restores(result, document, old document) }
   claim if fails { identical(document, old document) }
   claim if fails { after(old document, operation) is none }
 
-  near.grow_to(operation.path().size, 0)
-  if operation is :move(source, _, _) | :copy(source, _, _) { near.grow_to(source.size, 0) }
-
   match operation {
-    :add(path, added, position) => [perform(edit document, path, :add(position), added, edit near)]
-    :remove(path) => [perform(edit document, path, :remove, :null, edit near)]
-    :replace(path, new) => [perform(edit document, path, :replace, new, edit near)]
-    :move(source, path, position) => move(edit document, source, path, position, edit near)
+    :add(path, added, position) => [
+      perform(edit document, path, :add(position), added, edit search),
+    ]
+    :remove(path) => [perform(edit document, path, :remove, :null, edit search)]
+    :replace(path, new) => [perform(edit document, path, :replace, new, edit search)]
+    :move(source, path, position) => move(edit document, source, path, position, edit search)
     :copy(source, path, position) => {
-      copied: Value = document.get_near(source, edit near) else fail :source_not_found
-      [perform(edit document, path, :add(position), copied, edit near)]
+      copied: Value = document.get_with(source, edit search) else fail :source_not_found
+      [perform(edit document, path, :add(position), copied, edit search)]
     }
     :test(path, expected) => {
-      actual = document.get_near(path, edit near) else fail :not_found
+      actual = document.get_with(path, edit search) else fail :not_found
       if not actual.matches(expected) { fail :test_failed }
       []
     }
@@ -107,7 +107,7 @@ fn perform(
   path: [Text],
   action: Action,
   take given: Value,
-  edit near: [Size],
+  edit search: Finder,
 ) -> Operation fails Reason {
   proved require if action is :remove { given is :null }
   claim match changed(old document, path, action, old given) {
@@ -123,7 +123,7 @@ fn perform(
 
   given_fits = given.fits_at(path)
   var held = given
-  reversal = change(edit document, path, action, edit held, edit near)
+  reversal = change(edit document, path, action, edit held, edit search)
   back = changed_path(path, reversal)
   proof reversal_reverses(
     old document,
@@ -136,7 +136,7 @@ fn perform(
 
   // An undo patch that carried a value past the limit might not be read back from its JSON.
   if not (given_fits and held.fits_at(path)) {
-    take_back(edit document, back, reversal.action, edit held, edit near)
+    take_back(edit document, back, reversal.action, edit held, edit search)
     fail :too_deep
   }
 
@@ -148,7 +148,7 @@ fn move(
   source: [Text],
   path: [Text],
   position: Size?,
-  edit near: [Size],
+  edit search: Finder,
 ) -> List<Operation> fails Reason {
   claim identical(
     after(old document, :move(source, path, position)),
@@ -161,7 +161,7 @@ fn move(
   if source.is_empty() { return [] }  // The whole document is moved to where it is.
 
   var held = Value.null
-  taken = change(edit document, source, :remove, edit held, edit near) catch _ {
+  taken = change(edit document, source, :remove, edit held, edit search) catch _ {
     fail :source_not_found
   }
 
@@ -170,8 +170,8 @@ fn move(
   proof what_a_change_drops(old document, source, :remove, :null)
   proof reversal_reverses(old document, source, :remove, :null, lifted, source)
 
-  placed = change(edit document, path, :add(position), edit held, edit near) catch reason {
-    take_back(edit document, source, taken.action, edit held, edit near)
+  placed = change(edit document, path, :add(position), edit held, edit search) catch reason {
+    take_back(edit document, source, taken.action, edit held, edit search)
     fail reason
   }
 
@@ -192,11 +192,11 @@ fn move(
 
   // The value is only measured where `keeps_to_limit` asks, so renaming a large one stays quick.
   if source.size != path.size or placed.action is not :remove {
-    arrived = document.get_near(destination, edit near) else panic("the value was just put there")
+    arrived = document.get_with(destination, edit search) else panic("the value was just put there")
     deeper = if source.size > path.size { source } else { path }
     if not (arrived.fits_at(deeper) and held.fits_at(path)) {
-      take_back(edit document, destination, placed.action, edit held, edit near)
-      take_back(edit document, source, taken.action, edit held, edit near)
+      take_back(edit document, destination, placed.action, edit held, edit search)
+      take_back(edit document, source, taken.action, edit held, edit search)
       fail :too_deep
     }
   }
@@ -210,7 +210,7 @@ fn move(
   }
 
   // Moving the value back would leave out what it overwrote, or would look like a move into itself.
-  moved = document.get_near(destination, edit near) else panic("the value was just put there")
+  moved = document.get_with(destination, edit search) else panic("the value was just put there")
   put_back = as_operation(taken.action, source, moved)
   prove fits(moved, source.size) and fits(moved, path.size) and fits(held, path.size)
   prove identical(

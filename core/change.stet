@@ -3,6 +3,7 @@
 
 part meaning/changes
 
+import ./finder { Finder, Spot }
 import ./paths
 import ./value { Value }
 
@@ -38,13 +39,14 @@ Reason is Shown {
   }
 }
 
-// Makes one change, or fails and changes nothing. `near` is as in `Value.get_near`.
+// Makes one change, or fails and changes nothing. `spot` is where the node is in its document.
 pub fn change(
   edit node: Value,
   path: [Text],
   action: Action,
   edit held: Value,
-  edit near: [Size],
+  edit search: Finder,
+  spot: Spot = finder.top,
 ) -> Reversal fails Reason {
   claim if fails { identical(node, old node) and identical(held, old held) }
   claim match changed(old node, path, action, old held) {
@@ -58,7 +60,7 @@ pub fn change(
     return Reversal { action: :replace }
   }
 
-  found = node.find(step, near[0])
+  found = node.find(step, edit search, spot)
   if path.size == 1 and action is :add(position) {
     if node is not :object(_) or found is none {
       return insert(edit node, step, position, edit held)
@@ -68,9 +70,8 @@ pub fn change(
   }
 
   at = found else fail :not_found
-  near[0] = at
   if path.size == 1 and action is :remove { return remove(edit node, at, edit held) }
-  change(edit node.child(at), path[1..], action, edit held, edit near[1..])
+  change(edit node.child(at), path[1..], action, edit held, edit search, spot.child(at))
 }
 
 // Makes a change that's known to apply, as the reversal of the last one does.
@@ -79,14 +80,14 @@ pub fn take_back(
   path: [Text],
   action: Action,
   edit held: Value,
-  edit near: [Size],
+  edit search: Finder,
 ) {
   proved require changed(node, path, action, held) is not none
   claim changed(old node, path, action, old held) is some(outcome)
     and identical(node, outcome.node)
     and identical(held, outcome.held)
 
-  _ = change(edit node, path, action, edit held, edit near) catch _ {
+  _ = change(edit node, path, action, edit held, edit search) catch _ {
     prove false  // So a failed operation can't end in this panic.
     panic("a change can always be taken back")
   }

@@ -6,6 +6,7 @@
 part meaning/edits, meaning/matching, meaning/nesting
 
 import json
+import ./finder { Finder, Spot }
 import ./paths
 
 // The deepest nesting that std's reader accepts.
@@ -46,8 +47,7 @@ internal fn Members.remove(edit self, at: Size) -> Value {
   @values.remove(at)
 }
 
-// Returns the position of a member. It searches outward from `near`, because a patch tends to visit
-// members in order, and its undo patch in reverse order, so a wide object is seldom scanned.
+// Returns the position of a member, searching outward from `near`.
 internal fn Members.find(self, name: Str, near: Size) -> Size? {
   claim result == @names.find_where(each => each == name)
 
@@ -63,12 +63,12 @@ internal fn Members.find(self, name: Str, near: Size) -> Size? {
 }
 
 // Returns the position of the item or member that one step of a path names.
-internal fn Value.find(self, step: Str, near: Size) -> Size? {
+internal fn Value.find(self, step: Str, edit search: Finder, spot: Spot) -> Size? {
   claim result == @position_of(step)
 
   match self {
     :null | :bool(_) | :number(_) | :text(_) => none
-    :object(members) => members.find(step, near)
+    :object(members) => search.find(members, step, spot)
     :list(items) => {
       index = try paths.index_of(step)
       if index < items.size { index } else { none }
@@ -97,19 +97,23 @@ internal fn Value.child(self, at: Size) -> edit Value {
 pub fn Value.get(self, path: [Text]) -> read Value? {
   from self
 
-  var near = List.filled(path.size, Size(0))
-  @get_near(path, edit near)
+  var search = Finder.new()
+  @get_with(path, edit search)
 }
 
-// `near` has a position to search from for each step, and is left with those that were found.
-internal fn Value.get_near(self, path: [Text], edit near: [Size]) -> read Value? {
+// `spot` is where this value is in its document.
+internal fn Value.get_with(
+  self,
+  path: [Text],
+  edit search: Finder,
+  spot: Spot = finder.top,
+) -> read Value? {
   from self
   claim identical(result, value_at(self, path))
 
   [step, ..] = path else return self
-  at = try @find(step, near[0])
-  near[0] = at
-  @children()[at].get_near(path[1..], edit near[1..])
+  at = try @find(step, edit search, spot)
+  @children()[at].get_with(path[1..], edit search, spot.child(at))
 }
 
 // Returns true if the value would be within the limit on nesting at the end of this path.
