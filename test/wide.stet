@@ -81,8 +81,21 @@ fn the_same_timestamp() {
   trips.receive("the same timestamp", before, sent, after, 3s)
 }
 
+fn two_fields(first: Str, second: Str) -> Value {
+  (a, b) = (first.repeat(150), second.repeat(150))
+  Value.parse(object(count, id => "\"k{id}\":\{\"a\":\"{a}{id}\",\"b\":\"{b}{id}\"\}"))
+}
+
+fn swapped_fields() {
+  (before, after) = (two_fields("x", "y"), two_fields("y", "x"))
+  sent = trips.generate("swapped fields", before, after, 12s)
+  if sent.contains("xxx") or sent.contains("yyy") { panic("the patch sends a value again") }
+  trips.receive("swapped fields", before, sent, after, 3s)
+}
+
 fn main() {
   a_receiver_in_another_order()
   a_patch_in_another_order()
   the_same_timestamp()
+  swapped_fields()
 }
