@@ -14,6 +14,12 @@ type Edit =
   | stamped        // All get the same new value.
   | stamped_twice  // All get one of many new values.
   | linked         // Each gets a value that another one keeps.
+  | swapped        // Two of its values trade places.
+  | passed_on      // Each gets a value that another one loses.
+  | ranked         // Each gets all of another one's values.
+  | reranked       // The same, but one of those changes too.
+  | reset          // All become the same.
+  | rewritten      // Most change completely, and a few long ones stay.
 
 // Where the object is in its document.
 table Place | form: Str {
@@ -22,7 +28,7 @@ table Place | form: Str {
   item      | "[#,1]"
 }
 
-fn long(kind: Str, number: Int) -> Text { "\"{kind.repeat(60)}{number}\"" }
+fn long(letters: Str, number: Int) -> Text { "\"{letters.repeat(80)}{number}\"" }
 
 fn record(id: Int, a: Str, b: Str) -> Text { "\{\"id\":{id},\"a\":{a},\"b\":{b}\}" }
 
@@ -34,6 +40,13 @@ fn versions(kind: Edit, id: Int, other: Int) -> (Text, Text) {
     :stamped => (record(id, x, long("t", 1)), record(id, x, long("t", 2)))
     :stamped_twice => (record(id, x, y), record(id, x, long("t", other % 1_000)))
     :linked => (record(id, x, y), record(id, x, long("x", other)))
+    :swapped => (record(id, x, y), record(id, y, x))
+    :passed_on => (record(id, x, y), record(id, x, long("y", other)))
+    :ranked => (record(id, x, y), record(other, long("x", other), long("y", other)))
+    :reranked => (record(id, "5", long("xyz", id)), record(other, "4", long("xyz", other)))
+    :reset => (record(id, "{id}", "{-id}"), record(-1, long("t", 1), "null"))
+    :rewritten if other % 6 == 0 => (record(id, x, y), record(id, x, y))
+    :rewritten => (record(id, "1", "2"), record(-1 - id, "3", "4"))
   }
 }
 
@@ -67,7 +80,7 @@ fn check(edit rng: random.Rng, kind: Edit, with_tests: Bool, ignore_member_order
 
   title = "{kind.name}, {place.name}, tests {with_tests}, any order {ignore_member_order}"
   sent = trips.generate(title, before, after, reading * 20, with_tests, ignore_member_order)
-  trips.receive(title, held, sent, wanted, reading * 5)
+  trips.receive(title, held, sent, wanted, reading * 5, ignore_member_order)
 }
 
 fn main() {

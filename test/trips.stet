@@ -26,12 +26,25 @@ pub fn generate(
 }
 
 // Applies a patch and its undo, each within the limit, and checks what they give.
-pub fn receive(title: Str, held: Value, sent: Str, wanted: Value, time_limit: Duration) {
+pub fn receive(
+  title: Str,
+  held: Value,
+  sent: Str,
+  wanted: Value,
+  time_limit: Duration,
+  ignore_member_order: Bool = false,
+) {
   var document = copy held
   started = Clock.monotonic()
   undo = pathpatch.apply_in_place(edit document, Patch.parse(sent))
   check_time("{title}: applying", started, time_limit)
-  if document != wanted { panic("the patch made the wrong document") }
+  is_right = if ignore_member_order {
+    document.equals_in_any_order(wanted)
+  } else {
+    document == wanted
+  }
+
+  if not is_right { panic("the patch made the wrong document") }
 
   undoing = Clock.monotonic()
   _ = pathpatch.apply_in_place(edit document, undo)
