@@ -123,8 +123,10 @@ internal fn Value.fits_at(self, path: [Text]) -> Bool {
   @nests_within(max_document_depth - path.size)
 }
 
-// Returns true if the document would be within the limit on nesting inside a list or an object.
-pub fn can_be_wrapped(document: Value) -> Bool { document.nests_within(max_document_depth - 1) }
+// Returns true if the value would be within the limit on nesting inside this many lists or objects.
+pub fn can_be_wrapped(inner: Value, levels: Size = 1) -> Bool {
+  inner.nests_within(max_document_depth - levels)
+}
 
 fn Value.nests_within(self, levels: Int) -> Bool {
   claim result == is_within(self, levels)

@@ -125,6 +125,28 @@ test "values that trade places, or get wrapped, go by way of a spare place" {
   expect changes(`[#a]`, `[[#a]]`) == "copy /0 /1; replace /0 []; move /1 /0/0"
 }
 
+// Returns members "k0" and so on, in each of which $ is a long string of its own.
+fn members(count: Size, form: Str) -> Text {
+  List.filled_by(count, at => "\"k{at}\":{form.replace("$", "\"{at.zero_pad(200)}\"")}").join(",")
+}
+
+test "over 200 spares wait in one list, and each is taken from its end" {
+  expect changes("\{{members(200, "$")}\}", "\{{members(200, "[$]")}\}")
+    .starts_with("copy /k0 /_0; copy /k1 /_1; ")
+
+  patch = changes("\{{members(201, "$")}\}", "\{{members(201, "[$]")}\}")
+  expect patch.starts_with("add /_0 []; copy /k200 /_0/0; copy /k199 /_0/1; ")
+  expect patch.contains("; copy /k0 /_0/200; replace /k0 []; move /_0/200 /k0/0; ")
+  expect patch.ends_with("; move /_0/0 /k200/0; remove /_0")
+}
+
+test "a spare that would be nested too deeply in that list waits beside it" {
+  deep = "[".repeat(9_997) + "]".repeat(9_997)
+  before = "\{\"a\":#a,\"b\":{deep},{members(201, "$")}\}"
+  after = "\{\"a\":{deep},\"b\":#a,{members(201, "[$]")}\}"
+  expect changes(before, after).contains("copy /b /_1; copy /a /b; move /_1 /a")
+}
+
 test "a wrapped or unwrapped value is copied, and not edited part by part" {
   numbers = "{List.filled_by(100, at => at).map(at => "{at}").join(",")}"
   expect changes("\{\"a\":[[{numbers}]]\}", "\{\"a\":[{numbers}]\}") == "copy /a/0 /a"

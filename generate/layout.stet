@@ -8,11 +8,11 @@ import ./plan { Plan, SlotId }
 // Where a slot is now. The places of all containers are numbered together, each in one run.
 data Spot {
   parent: SlotId?,
-  name: Text,
-  is_list: Bool,
+  name: Text = "",
+  is_list: Bool = false,
   place: Size,
-  first_place: Size,
-  end_place: Size,
+  first_place: Size = 0,
+  end_place: Size = 0,
 }
 
 // `counts` is a Fenwick tree of the filled places. With `adds_last`, a member that arrives goes
@@ -20,9 +20,10 @@ data Spot {
 pub type Layout { spots: List<Spot>, counts: List<Int>, next_spare: Size, adds_last: Bool }
 
 // Returns the layout of the old document, with `spares` empty places at the end of its top level.
-// The parts of a written value start out filled too, since they arrive with it.
-pub fn Layout.new(outline: Outline, plan: Plan, spares: Size) -> Layout {
-  place_count = plan.slots.sum(slot => slot.place_count) + spares
+// The parts of a written value start out filled too, since they arrive with it. The last
+// `shelf_size` places are for the items of a shelf.
+pub fn Layout.new(outline: Outline, plan: Plan, spares: Size, shelf_size: Size) -> Layout {
+  place_count = plan.slots.sum(slot => slot.place_count) + spares + shelf_size
   var layout = Layout {
     spots: [],
     counts: List.filled(place_count + 1, 0),
@@ -59,16 +60,22 @@ pub fn Layout.new(outline: Outline, plan: Plan, spares: Size) -> Layout {
 
 // Returns a new, empty slot in the next spare place.
 pub fn Layout.add_spare(edit self, name: Str) -> SlotId {
-  @spots.push(Spot {
-    parent: 0,
-    name,
-    is_list: false,
-    place: @next_spare,
-    first_place: 0,
-    end_place: 0,
-  })
-
+  @spots.push(Spot { parent: 0, name, place: @next_spare })
   @next_spare += 1
+  @spots.size - 1
+}
+
+// Returns a new, empty slot in the next spare place, for a list of up to `size` more spares.
+pub fn Layout.add_shelf(edit self, name: Str, size: Size) -> SlotId {
+  shelf = @add_spare(name)
+  end_place = @counts.size - 1
+  @spots[shelf] = Spot { ..@spots[shelf], is_list: true, first_place: end_place - size, end_place }
+  shelf
+}
+
+// Returns a new, empty slot in one of a shelf's places.
+pub fn Layout.add_shelved(edit self, shelf: SlotId, place: Size) -> SlotId {
+  @spots.push(Spot { parent: shelf, place: @spots[shelf].first_place + place })
   @spots.size - 1
 }
 

@@ -11,8 +11,12 @@ import ../core/patch { Operation }
 import ../core/paths
 import ../core/value { Value }
 import ./layout { Layout }
-import ./outline { Node, NodeId, Outline }
-import ./plan { Plan, SlotId }
+import ./outline { Node, Outline }
+import ./plan { Plan, Slot, SlotId }
+
+// An insertion or a removal takes time in proportion to the size of its list or object. So a patch
+// makes no more than this many in one of them for reasons of its own.
+const max_insertions = 200
 
 // `costs` has the bytes that each slot's own operations take, each with its comma. For each fetched
 // or displaced slot, `written_costs` has what it would take to send the value instead.
@@ -46,28 +50,49 @@ type Writer {
 
   // For each copy that couldn't go straight to its slot, the spare slot where it waits.
   staged: Map<SlotId, SlotId> = Map(),
+  shelf: SlotId? = none,
   top_names: Set<Text> = Set(),
   next_spare_number: Int = 0,
 }
 
 pub fn write(outline: Outline, plan: Plan, room: Int) -> Script {
+  var writer = write_copies(outline, plan, room, shelved: [])
+  if writer.staged.size > max_insertions {
+    shelved = writer.staged.keys().filter(id => fits_on_shelf(outline, plan.slots[id]))
+    writer = write_copies(outline, plan, room, shelved)
+  }
+
+  for id in plan.order { writer.visit(id) }
+  writer.remove_shelf()
+  writer.script
+}
+
+// Starts a script with the copies from the old document. Those for `shelved` wait on a shelf.
+fn write_copies(outline: Outline, plan: Plan, room: Int, shelved: [SlotId]) -> Writer {
+  from outline, plan
+
   spares = plan.slots.count(slot => slot.fate is :fetched(:old_node(_, _)))
   script = Script { costs: List.filled(plan.slots.size, 0), room }
-  var writer = Writer { outline, plan, layout: Layout.new(outline, plan, spares), script }
+  layout = Layout.new(outline, plan, spares, shelved.size)
+  var writer = Writer { outline, plan, layout, script }
   for slot in plan.slots {
     if slot.fate is :fetched(:removed_slot(source)) { _ = writer.settled.add(source) }
     if slot.fate is :fetched(:old_node(_, holder)) { writer.readers.increment(holder) }
   }
 
   if plan.with_tests { writer.test_displaced_items() }
+  if not shelved.is_empty() { writer.fill_shelf(shelved) }
   for id in plan.order {
-    if plan.slots[id].fate is :fetched(:old_node(old_id, holder)) {
-      writer.copy_old(old_id, holder, id)
+    if plan.slots[id].fate is :fetched(:old_node(_, _)) and not writer.staged.has(id) {
+      writer.copy_old(id)
     }
   }
 
-  for id in plan.order { writer.visit(id) }
-  writer.script
+  writer
+}
+
+fn fits_on_shelf(outline: Outline, slot: Slot) -> Bool {
+  value.can_be_wrapped(outline.nodes[slot.original else slot.new_id()].value, levels: 2)
 }
 
 pub fn cost_of(operation: Operation) -> Size { operation.json().size + 1 }
@@ -122,7 +147,7 @@ fn Writer.visit(edit self, id: SlotId) {
 
 // Copies a part of the old document to its slot. If that would disturb the source of a later copy,
 // as when two values trade places, it's staged at the end of the document and moved from there.
-fn Writer.copy_old(edit self, old_id: NodeId, holder: SlotId, id: SlotId) {
+fn Writer.copy_old(edit self, id: SlotId) {
   // A part of a written value has nowhere to go until that value is there.
   outer = @outermost_written(id)
   if not @settled.has(outer) and @can_fill_early(outer) {
@@ -133,8 +158,7 @@ fn Writer.copy_old(edit self, old_id: NodeId, holder: SlotId, id: SlotId) {
     }
   }
 
-  @readers[holder] -= 1
-  source = @layout.path(holder) + @outline.steps(@plan.slots[holder].old_id(), old_id)
+  source = @read_old(id)
   is_ready = if outer == id {
     @can_fill_early(id) and not @must_make_way(id)
   } else {
@@ -147,10 +171,38 @@ fn Writer.copy_old(edit self, old_id: NodeId, holder: SlotId, id: SlotId) {
     return
   }
 
-  spare = @layout.add_spare(@spare_name())
+  @stage(id, source, @layout.add_spare(@spare_name()))
+}
+
+// Returns the path that a slot's value is copied from, and counts that copy as made.
+fn Writer.read_old(edit self, id: SlotId) -> List<Text> {
+  :fetched(:old_node(old_id, holder)) = @plan.slots[id].fate else panic("the slot is a copy")
+  @readers[holder] -= 1
+  @layout.path(holder) + @outline.steps(@plan.slots[holder].old_id(), old_id)
+}
+
+fn Writer.stage(edit self, id: SlotId, take source: List<Text>, spare: SlotId) {
   @staged[id] = spare
   @emit(id, :copy(source, @layout.path(spare), @new_position(spare)))
   @layout.fill(spare)
+}
+
+// Stages many copies in one spare list. The first that's needed goes on last, so each is put on and
+// taken off at the end, and no other has to shift. The whole document pays for the list itself.
+fn Writer.fill_shelf(edit self, shelved: [SlotId]) {
+  shelf = @layout.add_shelf(@spare_name(), shelved.size)
+  @shelf = shelf
+  @emit(0, :add(@layout.path(shelf), :list([]), @new_position(shelf)))
+  @layout.fill(shelf)
+  for place, id in shelved.reversed() {
+    @stage(id, @read_old(id), @layout.add_shelved(shelf, place))
+  }
+}
+
+fn Writer.remove_shelf(edit self) {
+  path = @layout.path(@shelf else return)
+  if @plan.with_tests { @emit(0, :test(path, :list([]))) }
+  @emit(0, :remove(path))
 }
 
 // Returns true if the slot is a part of a written value.

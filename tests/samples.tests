@@ -143,3 +143,40 @@ pub fn random_pair(edit rng: Rng, is_shuffled: Bool = false) -> (Value, Value) {
   if is_shuffled { second = shuffled(edit rng, second) }
   if rng.below(2) == 0 { (first, second) } else { (second, first) }
 }
+
+// Returns two documents with hundreds of records, between which long values are passed. They have a
+// random pair in them too.
+pub fn wide_pair(edit rng: Rng, is_shuffled: Bool) -> (Value, Value) {
+  count = 300 + rng.below(200)
+  var others = List.filled_by(count, id => id), before = List<Text>(), after = List<Text>()
+  rng.shuffle(edit others)
+  (usual, filler) = (rng.below(6), "x".repeat(40 << rng.below(4)))
+  for id in 0..count {
+    (own, other) = ("\"{id}{filler}\"", "\"{others[id]}{filler}\"")
+    (was, now): (Text, Text) = match if rng.below(8) == 0 { rng.below(7) } else { usual } {
+      0 => ("\{\"a\":{own},\"b\":1\}", "\{\"a\":[{own}],\"b\":1\}")
+      1 => ("[{own},{id}]", "[{other},{others[id]}]")
+      2 => ("\{\"a\":{own},\"b\":1\}", "\{\"a\":{other},\"b\":2\}")
+      3 => ("[{id},1,2]", "[\"{filler}\",3,4]")
+      4 => (own, other)
+      5 => ("[{own},[{own},1]]", "[[{own},1],{own}]")
+      else => (own, own)
+    }
+
+    before.push("\"k{id}\":{was}")
+    after.push("\"k{id}\":{now}")
+  }
+
+  (first, second) = random_pair(edit rng)
+  forms: List<Text> = [`{#}`, `{#,"p":$}`, `{"p":$,"q":{#}}`, `[{#},$]`]
+  form = forms[rng.below(forms.size)]
+  old_value = filled_in(form, before, first)
+  new_value = filled_in(if rng.below(8) == 0 { "[{form}]" } else { form }, after, second)
+  (old_value, if is_shuffled { shuffled(edit rng, new_value) } else { new_value })
+}
+
+fn filled_in(form: Str, members: [Text], other: Value) -> Value {
+  Value.parse(form.replace("#", members.join(",")).replace("$", other.json())) catch _ {
+    panic("not JSON")
+  }
+}

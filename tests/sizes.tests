@@ -169,6 +169,15 @@ test "no subtree's edits are longer than replacing it, in a list or out of one" 
   }
 }
 
+test "nor are they when many values are passed between records" (seed: u64, with_tests: Bool) {
+  var rng = random.new(seed)
+  ignore_member_order = rng.below(2) == 0
+  (before, after) = samples.wide_pair(edit rng, is_shuffled: ignore_member_order)
+  patch = pathpatch.diff(before, after, with_tests, ignore_member_order)
+  top: Path = if patch.operations is [:copy([], path, _), ..] { path } else { [] }
+  expect_no_long_edits(replayed(before, patch, with_tests), after, top, with_tests)
+}
+
 // Random edits are seldom within a byte of their replacement, so this passes through the tie. The
 // item has a longer or a shorter index when the patch is done with it.
 test "an item that shifts is replaced as soon as that's a byte shorter" {
