@@ -30,10 +30,15 @@ fn has_guard(operations: [Operation], index: Size) -> Bool {
     :test(_, _) => true
     :remove(_) | :replace(_, _) => is_tested
     :add(path, _, position) | :copy(_, path, position) => is_tested or only_inserts(path, position)
-
-    // Taking the source out may shift the destination, so a test of that path shows nothing.
-    :move(_, path, position) => only_inserts(path, position)
+    :move(source, path, position) =>
+      (is_tested and are_apart(source, path)) or only_inserts(path, position)
   }
+}
+
+// Taking a move's source out may shift or change its destination, and then a test of that path
+// shows nothing. It can't if the source is inside another part of the top level.
+fn are_apart(source: [Text], path: [Text]) -> Bool {
+  source.size > 1 and path.size > 0 and source[0] != path[0]
 }
 
 fn only_inserts(path: [Text], position: Size?) -> Bool {

@@ -1,3 +1,5 @@
+import ./paths
+
 test "what may drop a value needs a test of the same path just before it" {
   dropping = each(
     Operation.remove(["a"]),
@@ -16,4 +18,19 @@ test "a position stands in for a test, except for the whole document" {
   expect is_guarded([:add(["a"], :null, 0), :copy(["a"], ["b"], 0), :move(["b"], ["c"], 0)])
   expect not is_guarded([:add([], :null, 0)])
   expect not is_guarded([:test(["a"], :null), :move(["b"], ["a"], none)])
+}
+
+fn guards_move(source: Str, path: Str) -> Bool {
+  steps = (paths.parse_pointer(source) else [], paths.parse_pointer(path) else [])
+  is_guarded([:test(steps.1, :null), :move(steps.0, steps.1, none)])
+}
+
+// A test only guards a move that can't disturb what was tested.
+test guards_move {
+  "/b/0", "/a"   => true
+  "/b/0", "/a/c" => true
+  "/0", "/1/c"   => false
+  "/a/0", "/a/1" => false
+  "/a/0", "/a"   => false
+  "/a/0", ""     => false
 }

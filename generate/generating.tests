@@ -215,6 +215,13 @@ test "a tested patch never overwrites by a move or an insertion" {
     == "test /a #a; move /a /b/0 @0; test /b/1 1; remove /b/1"
 }
 
+test "a tested patch moves a spare out of their list straight over the member that it tested" {
+  before = "\{{members(201, `{"a":$,"b":[$]}`)}\}"
+  patch = tested_changes(before, "\{{members(201, `{"a":[$],"b":$}`)}\}")
+  expect patch.contains("; test /k0/a \"{0.zero_pad(200)}\"; move /_0/200 /k0/a; ")
+  expect patch.ends_with("; test /_0 []; remove /_0")
+}
+
 test "a tested patch copies only from what it tests, and says that a member is new" {
   expect tested_changes(`{"a":#a}`, `{"a":#a,"b":#a}`) == "add /b #a @1"
   expect tested_changes(`{"a":#a,"b":1}`, `{"a":2,"b":#a}`)

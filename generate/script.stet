@@ -199,6 +199,10 @@ fn Writer.fill_shelf(edit self, shelved: [SlotId]) {
   }
 }
 
+fn Writer.is_shelved(self, id: SlotId) -> Bool {
+  @shelf is some(shelf) and @layout.is_in(id, shelf)
+}
+
 fn Writer.remove_shelf(edit self) {
   path = @layout.path(@shelf else return)
   if @plan.with_tests { @emit(0, :test(path, :list([]))) }
@@ -343,9 +347,14 @@ fn Writer.move_from(edit self, source: SlotId, id: SlotId) {
   }
 
   // Taking the source out may shift the destination, so a test can't say what a move would
-  // overwrite. A tested patch removes that value first.
-  is_cleared = @plan.with_tests and @is_overwritten(id)
-  if is_cleared { @remove(id, payer: id) }
+  // overwrite. A tested patch removes that value first, unless the source is on the shelf.
+  is_cleared = @plan.with_tests and @is_overwritten(id) and not @is_shelved(source)
+  if is_cleared {
+    @remove(id, payer: id)
+  } else if @is_overwritten(id) {
+    @test_old_value(id, destination)
+  }
+
   if not (@staged.has(id) or @covered.has(source)) { @test_old_value(source, source_path) }
   @layout.vacate(source)
   position = if is_cleared { @new_position(id) } else { @stated_position(id) }

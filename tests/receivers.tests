@@ -123,6 +123,17 @@ test "a tested patch destroys nothing unexpected, however the receiver differs" 
   }
 }
 
+test "nor does one that passes many values between records" (seed: u64, ignore_member_order: Bool) {
+  var rng = random.new(seed)
+  (before, after) = samples.wide_pair(edit rng, is_shuffled: ignore_member_order)
+  patch = pathpatch.diff(before, after, with_tests: true, ignore_member_order: ignore_member_order)
+  for number in 0..10 {
+    held = patched(before, [difference(edit rng, before, number) else continue]) else continue
+    got = patched(held, patch.operations) else continue
+    expect got.json().contains(private_mark(number)) == held.json().contains(private_mark(number))
+  }
+}
+
 // Returns what the receiver ends up with, or why it refuses. # stands for a long string, which
 // keeps the patch from replacing everything.
 fn received(before: Str, after: Str, held: Str) -> Text {
