@@ -222,6 +222,17 @@ test "a tested patch moves a spare out of their list straight over the member th
   expect patch.ends_with("; test /_0 []; remove /_0")
 }
 
+test "an object that over 200 members are copied into arrives with null for each" {
+  few = changes(`{"z":#z}`, "\{\"z\":#z,\"a\":\{{members(200, "#z")}\}\}")
+  expect few.starts_with("add /a \{\}; copy /z /a/k0; copy /z /a/k1; ")
+
+  after = "\{\"z\":#z,\"a\":\{{members(201, "#z")}\}\}"
+  expect changes(`{"z":#z}`, after)
+    .starts_with("add /a \{{members(201, "null")}\}; copy /z /a/k0; ")
+  expect tested_changes(`{"z":#z}`, "\{\"z\":#z,\"a\":\{{members(202, "#a")}\}\}")
+    .ends_with("; test /a/k201 null; copy /a/k0 /a/k201")
+}
+
 test "a tested patch copies only from what it tests, and says that a member is new" {
   expect tested_changes(`{"a":#a}`, `{"a":#a,"b":#a}`) == "add /b #a @1"
   expect tested_changes(`{"a":#a,"b":1}`, `{"a":2,"b":#a}`)

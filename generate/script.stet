@@ -45,6 +45,9 @@ type Writer {
   // The displaced slots whose old values have been removed.
   emptied: Set<SlotId> = Set(),
 
+  // The members that arrive as null with the rest of their object, for a copy to overwrite.
+  reserved: Set<SlotId> = Set(),
+
   // For each slot, how many copies from its old value are still to be made.
   readers: Map<SlotId, Int> = Map(),
 
@@ -78,6 +81,7 @@ fn write_copies(outline: Outline, plan: Plan, room: Int, shelved: [SlotId]) -> W
   for slot in plan.slots {
     if slot.fate is :fetched(:removed_slot(source)) { _ = writer.settled.add(source) }
     if slot.fate is :fetched(:old_node(_, holder)) { writer.readers.increment(holder) }
+    if slot.fate is :written | :included { writer.reserve_members(slot) }
   }
 
   if plan.with_tests { writer.test_displaced_items() }
@@ -109,6 +113,22 @@ fn Writer.emit(edit self, payer: SlotId, take operation: Operation) {
   if @script.room >= 0 { @script.operations.push(operation) }
 }
 
+// If many members are to be copied into a written object, it arrives with a null for each of them.
+fn Writer.reserve_members(edit self, slot: Slot) {
+  if slot.child_count <= max_insertions or @outline.nodes[slot.new_id()].value is :list(_) {
+    return
+  }
+
+  copies = List
+    .filled_by(slot.child_count, at => slot.first_child + at)
+    .filter(id => @plan.slots[id].fate is :fetched(:old_node(_, _) | :earlier_slot(_)))
+  if copies.size <= max_insertions { return }
+  for id in copies {
+    _ = @reserved.add(id)
+    @layout.fill(id)
+  }
+}
+
 // Tests each item that's kept but moved, before anything inside it changes. A member that only
 // changes position needs no test, since it keeps its path. A relocated value is tested at its
 // source.
@@ -126,9 +146,14 @@ fn Writer.test_displaced_items(edit self) {
 
 // Tests that the slot's old value is at `path`, if the patch has tests.
 fn Writer.test_old_value(edit self, id: SlotId, path: [Text], payer: SlotId? = none) {
-  if @plan.with_tests {
-    @emit(payer else id, :test(path, @outline.nodes[@plan.slots[id].old_id()].value))
+  if not @plan.with_tests { return }
+  held: Value = if @reserved.has(id) {
+    :null
+  } else {
+    @outline.nodes[@plan.slots[id].old_id()].value
   }
+
+  @emit(payer else id, :test(path, held))
 }
 
 fn Writer.visit(edit self, id: SlotId) {
@@ -265,7 +290,9 @@ fn Writer.make_way(edit self, id: SlotId) {
 }
 
 // Returns true if a value that arrives at the slot has no old one to replace.
-fn Writer.is_vacant(self, id: SlotId) -> Bool { @plan.slots[id].before is none or @emptied.has(id) }
+fn Writer.is_vacant(self, id: SlotId) -> Bool {
+  (@plan.slots[id].before is none and not @reserved.has(id)) or @emptied.has(id)
+}
 
 // The container pays for this, so it's taken off the cost of sending the value instead.
 fn Writer.displace(edit self, id: SlotId) {
@@ -304,7 +331,8 @@ fn Writer.writing(self, id: SlotId, take written: Value) -> Operation {
   if @is_vacant(id) { :add(path, written, @stated_position(id)) } else { :replace(path, written) }
 }
 
-// Returns the slot's new value, without the parts that will be fetched into it.
+// Returns the slot's new value, without the parts that will be fetched into it. A reserved one is
+// null.
 fn Writer.included_value(self, id: SlotId) -> Value {
   slot = @plan.slots[id]
   whole = @outline.nodes[slot.new_id()].value
@@ -312,11 +340,12 @@ fn Writer.included_value(self, id: SlotId) -> Value {
 
   var names = List<Text>(), values = List<Value>()
   for child in slot.first_child..slot.first_child + slot.child_count {
-    if @plan.slots[child].fate is not :included { continue }
+    is_included = @plan.slots[child].fate is :included
+    if not (is_included or @reserved.has(child)) { continue }
     if whole is :object(_) { names.push(@outline.nodes[@plan.slots[child].new_id()].name) }
 
     // allow(may-not-terminate): each call goes one level further into the new document.
-    values.push(@included_value(child))
+    values.push(if is_included { @included_value(child) } else { :null })
   }
 
   if whole is :list(_) {
@@ -393,6 +422,7 @@ fn Writer.is_overwritten(self, id: SlotId) -> Bool {
 // Returns the bytes that it would take to send the slot's new value, where it's now fetched.
 fn Writer.written_cost(self, id: SlotId) -> Int {
   node = @outline.nodes[@plan.slots[id].new_id()]
+  if @reserved.has(id) { return node.size - "null".size }
   if @is_part(id) { return node.name.size + node.size }
   writing = @writing(id, :null)
   cost_with(writing, node) + if writing is :replace(path, _) { @test_cost(id, path) } else { 0 }
