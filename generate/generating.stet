@@ -152,6 +152,9 @@ fn learn(
   for id in reverse draft.order {
     slot = draft.slots[id]
     var is_unmeasured = false
+
+    // The next plan may need no shelf, so only one that's otherwise accepted is charged for it.
+    if id == 0 and not has_learned { costs[id] += written.shelf_cost }
     if slot.fate is :edited {
       var cost = replace_cost(outline, slot.old_id(), slot.new_id(), draft.with_tests)
       if written.written_costs.get(id) is some(resent) { cost = min(cost, resent) }

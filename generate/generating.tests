@@ -233,6 +233,20 @@ test "an object that over 200 members are copied into arrives with null for each
     .ends_with("; test /a/k201 null; copy /a/k0 /a/k201")
 }
 
+fn ranking(id_at: fn(Size) -> Int, version: Int) -> Text {
+  records = List.filled_by(500, at => {
+    id = id_at(at)
+    "\"k{at}\":\{\"id\":{id},\"v\":{version},\"text\":\"{id.zero_pad(240)}\"\}"
+  })
+
+  "[\{{records.join(",")}\},1]"
+}
+
+test "a list of spares in a plan that's rejected anyway doesn't get the whole document replaced" {
+  patch = tested_changes(ranking(at => at, 1), ranking(at => 499 - at, 2))
+  expect patch.count(7.zero_pad(240)) == 1
+}
+
 test "a tested patch copies only from what it tests, and says that a member is new" {
   expect tested_changes(`{"a":#a}`, `{"a":#a,"b":#a}`) == "add /b #a @1"
   expect tested_changes(`{"a":#a,"b":1}`, `{"a":2,"b":#a}`)

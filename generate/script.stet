@@ -20,6 +20,7 @@ const max_insertions = 200
 
 // `costs` has the bytes that each slot's own operations take, each with its comma. For each fetched
 // or displaced slot, `written_costs` has what it would take to send the value instead.
+// `shelf_cost` is what no slot pays for: adding and removing a list of spares.
 //
 // A plan that's longer than `room` is sure to be rejected, so its operations stop being kept. In a
 // deep document, their paths could otherwise take far more memory than the document does.
@@ -27,6 +28,7 @@ pub data Script {
   operations: List<Operation> = [],
   costs: List<Int>,
   written_costs: Map<SlotId, Int> = Map(),
+  shelf_cost: Int = 0,
   room: Int,
 }
 
@@ -106,9 +108,10 @@ fn cost_with(operation: Operation, node: Node) -> Int {
   cost_of(operation) - "null".size + node.size
 }
 
-fn Writer.emit(edit self, payer: SlotId, take operation: Operation) {
+// An operation on the shelf itself has no payer.
+fn Writer.emit(edit self, payer: SlotId?, take operation: Operation) {
   cost = cost_of(operation)
-  @script.costs[payer] += cost
+  if payer is some(id) { @script.costs[id] += cost } else { @script.shelf_cost += cost }
   @script.room -= cost
   if @script.room >= 0 { @script.operations.push(operation) }
 }
@@ -213,11 +216,11 @@ fn Writer.stage(edit self, id: SlotId, take source: List<Text>, spare: SlotId) {
 }
 
 // Stages many copies in one spare list. The first that's needed goes on last, so each is put on and
-// taken off at the end, and no other has to shift. The whole document pays for the list itself.
+// taken off at the end, and no other has to shift.
 fn Writer.fill_shelf(edit self, shelved: [SlotId]) {
   shelf = @layout.add_shelf(@spare_name(), shelved.size)
   @shelf = shelf
-  @emit(0, :add(@layout.path(shelf), :list([]), @new_position(shelf)))
+  @emit(none, :add(@layout.path(shelf), :list([]), @new_position(shelf)))
   @layout.fill(shelf)
   for place, id in shelved.reversed() {
     @stage(id, @read_old(id), @layout.add_shelved(shelf, place))
@@ -230,8 +233,8 @@ fn Writer.is_shelved(self, id: SlotId) -> Bool {
 
 fn Writer.remove_shelf(edit self) {
   path = @layout.path(@shelf else return)
-  if @plan.with_tests { @emit(0, :test(path, :list([]))) }
-  @emit(0, :remove(path))
+  if @plan.with_tests { @emit(none, :test(path, :list([]))) }
+  @emit(none, :remove(path))
 }
 
 // Returns true if the slot is a part of a written value.
