@@ -47,7 +47,15 @@ fn a_window() {
   check("a long window", drawn[..1_000_000], drawn[1_000..], 73_000, 60s)
 }
 
+fn flipped_flags() {
+  var draws = Draws {}
+  before = List.filled_by(1_000_000, _ => draws.next() % 2 == 1)
+  after = before.map(flag => flag != (draws.next() % 25 == 0))
+  check("flipped flags", before, after, 2_100_000, 3s)
+}
+
 fn main() {
   a_run()
   a_window()
+  flipped_flags()
 }
