@@ -3,6 +3,7 @@
 // A poor choice here makes a patch longer, but not wrong.
 
 import diff
+import ./offsets { Origins }
 import ./outline { Node, NodeId, Outline, Shape }
 
 // About how many bytes an operation takes, apart from a value.
@@ -17,9 +18,6 @@ pub type Row =
   | kept(before: Size, after: Size)
   | vacated(before: Size)
   | displaced(before: Size, after: Size)
-
-// For each new child, the index of the old child that it came from.
-type Origins = List<Size?>
 
 // Returns rows that are in the order of the old children, and also in that of the new ones unless
 // they're members whose order is ignored.
@@ -57,7 +55,7 @@ fn pair_members(before: [Node], after: [Node]) -> Origins {
 }
 
 fn pair_items(outline: Outline, before: [Node], after: [Node]) -> Origins {
-  var origins = pair_equal_items(before, after)
+  var origins = pair_equal_items(outline, before, after)
   pair_moved_items(before, after, edit origins)
   giants = find_giants(before, after)
   pair_similar_items(outline, before, after, giants, edit origins)
@@ -66,16 +64,21 @@ fn pair_items(outline: Outline, before: [Node], after: [Node]) -> Origins {
   origins
 }
 
-fn pair_equal_items(before: [Node], after: [Node]) -> Origins {
+fn pair_equal_items(outline: Outline, before: [Node], after: [Node]) -> Origins {
+  (old_shapes, new_shapes) = (before.map(item => item.shape), after.map(item => item.shape))
+  offsets.improve(old_shapes, new_shapes, pair_by_diff(old_shapes, new_shapes), outline.is_in_both)
+}
+
+fn pair_by_diff(before: [Shape], after: [Shape]) -> Origins {
   var origins: Origins = List.filled(after.size, none)
-  for change in diff.items(before.map(item => item.shape), after.map(item => item.shape)) {
+  for change in diff.items(before, after) {
     if change is :same(old_at, new_at) { origins[new_at] = old_at }
   }
 
   // Among repeated items, a diff may shift a run that was only changed in place.
   if before.size != after.size { return origins }
   in_place: Origins =
-    List.filled_by(after.size, at => if before[at].shape == after[at].shape { at } else { none })
+    List.filled_by(after.size, at => if before[at] == after[at] { at } else { none })
   if in_place.count(at => at is not none) >= origins.count(at => at is not none) {
     in_place
   } else {
