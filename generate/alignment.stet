@@ -5,6 +5,7 @@
 import diff
 import ./offsets { Origins }
 import ./outline { Node, NodeId, Outline, Shape }
+import ./shifts
 
 // About how many bytes an operation takes, apart from a value.
 const operation_size = 48
@@ -56,6 +57,7 @@ fn pair_members(before: [Node], after: [Node]) -> Origins {
 
 fn pair_items(outline: Outline, before: [Node], after: [Node]) -> Origins {
   var origins = pair_equal_items(outline, before, after)
+  pair_repeats_in_place(before, after, edit origins)
   pair_moved_items(before, after, edit origins)
   giants = find_giants(before, after)
   pair_similar_items(outline, before, after, giants, edit origins)
@@ -83,6 +85,19 @@ fn pair_by_diff(before: [Shape], after: [Shape]) -> Origins {
     in_place
   } else {
     origins
+  }
+}
+
+// If moving the remaining items would be slow, pairs those that repeat with their neighbors
+// instead.
+fn pair_repeats_in_place(before: [Node], after: [Node], edit origins: [Size?]) {
+  if not shifts.are_slow(2 * origins.count(origin => origin is none), after.size) { return }
+  repeats = shifts.short_repeats(after)
+  if repeats.is_empty() { return }
+  var neighbors = copy origins
+  pair_neighbors(edit neighbors, before.size)
+  for at, item in after {
+    if repeats.has(item.shape) { origins[at] = neighbors[at] }
   }
 }
 

@@ -304,3 +304,27 @@ test "renamed members are moved, though another part of the document takes many 
   after = "\{{links("in", 1)},{pairs("c", "d")},{kept}\}"
   expect changes(before, after).count("x".repeat(320)) == 0
 }
+
+// Returns the patch's kinds of operations, when every fourth of these items becomes the next kind.
+fn kinds_for_repeats(count: Size, item_size: Size) -> Set<Text> {
+  item = List.filled_by(4, kind => Value.text("{kind}".repeat(item_size)))
+  before = List.filled_by(count, at => item[at / 100 % 4])
+  after = List.filled_by(count, at => item[(at / 100 + if at % 4 == 0 { 2 } else { 0 }) % 4])
+  operations = generate(:list(before), :list(after), with_tests: false).operations
+  Set.of(operations.map(operation => Text(operation.kind())))
+}
+
+test "repeated items are still moved, unless that's slow and they're short" {
+  expect kinds_for_repeats(2_000, 60).has("move")
+  expect kinds_for_repeats(40_000, 200).has("move")
+  expect kinds_for_repeats(40_000, 60).keys() == ["replace"]
+}
+
+test "repeats aren't copied into a long list that's replaced, if that's slow, but are into a new one" {
+  long = Value.text("x".repeat(100))
+  after: Value =
+    :list([long, :list(List.filled_by(60_000, at => if at % 2 == 0 { long } else { :null }))])
+  ones = Value.list(List.filled(60_000, Value.bool(true)))
+  expect generate(:list([long, ones]), after, with_tests: false).operations.size == 1
+  expect generate(:list([long]), after, with_tests: false).operations.size == 30_001
+}

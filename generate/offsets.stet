@@ -34,6 +34,7 @@ data Effort { unpaired: Size = 0, operations: Size = 0, shifts: Size = 0, uneven
 // has a shape at all.
 pub fn improve(before: [Shape], after: [Shape], take found: Origins, is_old: [Bool]) -> Origins {
   usual = effort(found, before.size)
+  if usual.operations == (before.size - after.size).abs() { return found }  // It takes that many.
   is_slow = shifts.are_slow(usual.shifts, before.size)
   if not is_slow
       and (usual.unpaired <= max_exact_changes or misses(after, found, is_old).is_empty()) {

@@ -2,6 +2,7 @@
 
 import ./alignment { Row }
 import ./outline { NodeId, Outline }
+import ./shifts
 import ./sources { Source, Sources, empty_fetch_cost }
 
 pub type SlotId = Size
@@ -23,6 +24,8 @@ pub type Fate =
 // A fetched slot is relocated if it has an `original`, an old value that's only like its new one.
 // That's what it fetches, and its children have slots as an edited one's do. For those and all
 // below them, `inside` is the nearest relocated slot.
+//
+// A pinned item isn't fetched. That would shift its list, which takes too long for all of them.
 pub data Slot {
   parent: SlotId?,
   before: NodeId?,
@@ -30,6 +33,7 @@ pub data Slot {
   fate: Fate,
   original: NodeId? = none,
   inside: SlotId? = none,
+  is_pinned: Bool = false,
   old_place: Size = 0,
   new_place: Size = 0,
   first_child: SlotId = 0,
@@ -42,6 +46,8 @@ pub fn Slot.old_id(self) -> NodeId { @before else panic("the slot has an old val
 pub fn Slot.new_id(self) -> NodeId { @after else panic("the slot has a new value") }
 
 pub fn Slot.is_displaced(self) -> Bool { @old_place != @new_place }
+
+fn Slot.is_changed(self) -> Bool { @before is not none and @fate is :edited | :written }
 
 // Returns true if the slot's old value doesn't survive there.
 pub fn Slot.loses_old_value(self) -> Bool { @before is not none and @fate is not :same | :edited }
@@ -110,14 +116,16 @@ fn Plan.choose_arrival(
 ) {
   new_id = @slots[id].new_id()
   node = outline.nodes[new_id]
-  may_fetch = node.size >= lessons.margin and not lessons.not_fetched.has(new_id)
-  if may_fetch and sources.claim_one(outline, @slots, id) is some(source) {
+  may_fetch = node.size >= lessons.margin and not @slots[id].is_pinned
+  if may_fetch
+      and not lessons.not_fetched.has(new_id)
+      and sources.claim_one(outline, @slots, id) is some(source) {
     @slots[id].fate = :fetched(source)
     return
   }
 
   sources.add_written(node.shape, id)
-  if node.size >= lessons.margin
+  if may_fetch
       and lessons.relocations.get(new_id) is some(relocation)
       and sources.claim_old(outline, @slots, id, outline.nodes[relocation.old_id].shape)
         is some(source) {
@@ -148,6 +156,41 @@ fn Plan.choose_arrival(
       old_place: at,
       new_place: at,
     })
+  }
+
+  if node.value is :list(_) { @pin_parts(outline, lessons, id) }
+}
+
+// If a list is written because its edits were too long, its repeats would be copied in one by one,
+// and each would shift the items that are sent with the list.
+fn Plan.pin_parts(edit self, outline: Outline, lessons: Lessons, id: SlotId) {
+  list = outline.nodes[@slots[id].new_id()]
+  items = outline.children(list)
+  if not shifts.are_slow(items.size / 2, items.size / 2) { return }
+  var outer = @slots[id]
+  while outer.fate is :included and outer.parent is some(parent) { outer = @slots[parent] }
+  if not lessons.not_edited.has((outer.before else return, outer.new_id())) { return }
+
+  repeats = shifts.short_repeats(items)
+  copies = List.filled_by(items.size, at => at).filter(at => {
+    repeats.has(items[at].shape)
+      and items[at].size > empty_fetch_cost + 2 * items[at].pointer_size
+      and not lessons.not_fetched.has(list.first_child + at)
+  })
+
+  if not shifts.are_slow(copies.size, items.size - copies.size) { return }
+  first_child = @slots[id].first_child
+  for at in copies { @slots[first_child + at].is_pinned = true }
+}
+
+// Fetching an item in place of another takes an insertion and a removal.
+fn Plan.pin_changed_items(edit self, outline: Outline, id: SlotId) {
+  list = @slots[id]
+  edit items = @slots[list.first_child..list.first_child + list.child_count]
+  if not shifts.are_slow(2 * items.count(slot => slot.is_changed()), items.size) { return }
+  repeats = shifts.short_repeats(outline.children(outline.nodes[list.new_id()]))
+  for edit slot in items {
+    slot.is_pinned = slot.is_changed() and repeats.has(outline.nodes[slot.new_id()].shape)
   }
 }
 
@@ -221,4 +264,6 @@ fn Plan.add_aligned_children(edit self, outline: Outline, lessons: Lessons, id: 
     child_count: @slots.size - first_child,
     place_count: rows.size,
   }
+
+  if new_node.value is :list(_) { @pin_changed_items(outline, id) }
 }

@@ -40,6 +40,7 @@ pub fn propose(
       node = outline.nodes[new_id]
       if old_id != 0
           and has_left
+          and not slot.is_pinned
           and fits
           and node.size > node.pointer_size
           and not slot.starts_as(outline, old_id) {

@@ -1,6 +1,6 @@
 // Checks that changing items where they stand in a long list is quick, and about as short as
-// replacing them, however the values repeat. Each limit on time is a multiple of the time to read
-// the documents, so it doesn't depend on the machine.
+// replacing them, however the values repeat. Each limit on time grows with the time to read the
+// documents.
 
 import pathpatch { Value }
 import random
@@ -52,9 +52,9 @@ fn check(edit rng: random.Rng, items: Items, percent: Size, inserted: Size) {
   reading = Clock.monotonic() - started
 
   title = "{items.name}, {percent}% changed, {inserted} inserted"
-  sent = trips.generate(title, before, after, reading * 100)
+  sent = trips.generate(title, before, after, 3s + reading * 20)
   if sent.size > plain_size + plain_size / 10 { panic("the patch is too long") }
-  trips.receive(title, before, sent, after, reading * 15)
+  trips.receive(title, before, sent, after, 500ms + reading * 5)
 }
 
 fn main() {
