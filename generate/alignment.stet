@@ -289,7 +289,8 @@ fn longest_in_order(origins: [Size?]) -> List<Bool> {
   var ends = List<(Size, Size)>(), previous: List<Size?> = List.filled(origins.size, none)
   for at, origin in origins {
     old_at = origin else continue
-    length = ends.partition_point(end => end.0 < old_at)
+    is_next = ends.last() is some(longest) and longest.0 < old_at  // As nearly all are.
+    length = if is_next { ends.size } else { ends.partition_point(end => end.0 < old_at) }
     if length > 0 { previous[at] = ends[length - 1].1 }
     if length == ends.size { ends.push((old_at, at)) } else { ends[length] = (old_at, at) }
   }

@@ -23,8 +23,11 @@ const max_rounds = 8
 // turn.
 const max_near = 5
 
-// An offset of std's is kept if it pairs at least one in this many items.
-const max_known_offsets = 64
+// An offset seldom pairs this many missed items in a row by chance.
+const telling_row = 16
+
+// The most items over which a chance match among repeats is looked for.
+const max_detour = 64
 
 // What a pairing leaves to do. In each gap between pairs, items are replaced as far as they go, and
 // the rest are shifts: insertions or removals.
@@ -33,20 +36,52 @@ data Effort { unpaired: Size = 0, operations: Size = 0, shifts: Size = 0, uneven
 // Returns the pairs that std's diff found, or better ones. `is_old` says whether the old document
 // has a shape at all.
 pub fn improve(before: [Shape], after: [Shape], take found: Origins, is_old: [Bool]) -> Origins {
-  usual = effort(found, before.size)
+  var usual = effort(found, before.size)
   if usual.operations == (before.size - after.size).abs() { return found }  // It takes that many.
-  is_slow = shifts.are_slow(usual.shifts, before.size)
-  if not is_slow
-      and (usual.unpaired <= max_exact_changes or misses(after, found, is_old).is_empty()) {
-    return found
+  if shifts.are_slow(usual.shifts, before.size) {
+    straighten(before, after, edit found)
+    usual = effort(found, before.size)
   }
 
-  other = search(before, after, found, is_old)
+  is_slow = shifts.are_slow(usual.shifts, before.size)
+  if usual.unpaired <= max_exact_changes and not is_slow { return found }
+  if not may_be_lost(before, after, usual, misses(after, found, is_old)) { return found }
+
+  other = search(before, after, is_old, target: usual.operations + usual.uneven_gaps)
   rival = effort(other, before.size)
 
   // Where shifts are slow, a few more replacements are better than many scattered shifts.
   allowance = if is_slow { usual.uneven_gaps - rival.uneven_gaps } else { 0 }
   if rival.operations < usual.operations + allowance { other } else { found }
+}
+
+// Returns false if the changes are sparse, and no other offset seems to pair a row of them.
+fn may_be_lost(before: [Shape], after: [Shape], usual: Effort, missed: [Size]) -> Bool {
+  if missed.is_empty() { return false }
+  usual.operations > after.size / telling_row
+    or not sampled_offsets(before, after, missed, row: telling_row).is_empty()
+}
+
+// Where the pairs leave an offset and soon come back, keeps to it instead, unless replacing would
+// take more operations than removing and adding did.
+fn straighten(before: [Shape], after: [Shape], edit origins: [Size?]) {
+  var left_at = Map<Int, Size>(), last: (Int, Size)? = none
+  for at in 0..origins.size {
+    offset = (origins[at] else continue) - at
+    if replace(edit last, (offset, at)) is not some((left, last_at)) or left == offset { continue }
+    left_at[left] = last_at
+    start = left_at.get(offset) else continue
+    if at - start > max_detour or origins[start] != start + offset { continue }
+
+    straight: Origins = List.filled_by(at - start, step => {
+      old_at = start + step + offset
+      if before[old_at] == after[start + step] { old_at } else { none }
+    })
+
+    if straight.count(one => one is none) <= 2 * origins[start..at].count(one => one is none) {
+      for step, origin in straight { origins[start + step] = origin }
+    }
+  }
 }
 
 fn effort(origins: [Size?], old_count: Size) -> Effort {
@@ -75,49 +110,63 @@ fn misses(after: [Shape], origins: [Size?], is_old: [Bool]) -> List<Size> {
   all
 }
 
-fn search(before: [Shape], after: [Shape], found: [Size?], is_old: [Bool]) -> Origins {
-  var best = follow(before, after, offsets_of(found, min_pairs: after.size / max_known_offsets + 1))
+// Returns the best pairs that it finds. It gives up if it's unlikely to get under `target`
+// operations.
+fn search(before: [Shape], after: [Shape], is_old: [Bool], target: Size) -> Origins {
+  var best = follow(before, after, [])
   for _ in 0..max_rounds {
-    missed = misses(after, best, is_old)
-    if missed.is_empty() { break }
-    var offsets = offsets_of(best, min_pairs: 1)
+    var offsets = sampled_offsets(before, after, misses(after, best, is_old), row: 2)
     for near in 1..=max_near {
       for end in [0, before.size - after.size] { offsets.extend([end - near, end + near]) }
     }
 
-    for sample in 0..samples_per_round {
-      at = missed[sample * missed.size / samples_per_round]
-      if likely_offset(before, after, at) is some(offset) { offsets.push(offset) }
-    }
-
-    operations = effort(best, before.size).operations
-    best = follow(before, after, offsets)
-    if effort(best, before.size).operations >= operations - operations / samples_per_round { break }
+    was = effort(best, before.size).operations
+    best = follow(before, after, offsets + offsets_of(best))
+    now = effort(best, before.size).operations
+    if was - now <= was / samples_per_round or now - 2 * (was - now) > target { break }
   }
 
   best
 }
 
-fn offsets_of(origins: [Size?], min_pairs: Size) -> List<Int> {
-  var counts = Map<Int, Int>()
-  for at, origin in origins {
-    if origin is some(old_at) { counts.increment(old_at - at) }
+// Returns offsets that would each pair this many of the missed items in a row.
+fn sampled_offsets(before: [Shape], after: [Shape], missed: [Size], row: Size) -> List<Int> {
+  var offsets = List<Int>()
+  for sample in 0..samples_per_round {
+    first = sample * missed.size / samples_per_round
+    last_at = missed.get(first + row - 1) else break
+    at = missed[first]
+    if longest_match(before, after, at) is some(found) and at + found.length > last_at {
+      offsets.push(found.offset)
+    }
   }
 
-  counts.keys().filter(offset => counts[offset] >= min_pairs)
+  offsets
 }
 
-// Returns the offset at which the longest stretch of new items from `at` is in the old list. Of
-// those that tie, it's the nearest to that of the lists' starts or ends.
+fn offsets_of(origins: [Size?]) -> List<Int> {
+  var offsets = List<Int>()
+  for at, origin in origins {
+    if origin is some(old_at) and offsets.last() != old_at - at { offsets.push(old_at - at) }
+  }
+
+  offsets
+}
+
+data Stretch { offset: Int, length: Size }
+
+// Returns the longest stretch of new items from `at` that's in the old list. Of those that tie, its
+// offset is the nearest to that of the lists' starts or ends.
 //
 // This is Knuth, Morris and Pratt's search. It leaves out half of the items that follow, so that an
 // offset doesn't win just by having further to go before the old list ends.
-fn likely_offset(before: [Shape], after: [Shape], at: Size) -> Int? {
+fn longest_match(before: [Shape], after: [Shape], at: Size) -> Stretch? {
   wanted = after[at..at + (after.size - at).ceil_div(2)]
 
   // For each length that has matched, the longest stretch that both starts and ends that much.
   var borders: List<Size> = [0], length: Size = 0, best: (Int, Int)? = none
   for old_at, shape in before {
+    if length == 0 and shape != wanted[0] { continue }
     length = extended(wanted, borders, length, shape)
     if length == borders.size {
       borders.push(
@@ -132,7 +181,7 @@ fn likely_offset(before: [Shape], after: [Shape], at: Size) -> Int? {
     if best is not some((least, _)) or distance < least { best = (distance, offset) }
   }
 
-  best.map(((_, offset)) => offset)
+  best.map(((_, offset)) => Stretch { offset, length: borders.size - 1 })
 }
 
 // Returns how much of `wanted` matches after one more item, if `length` did before it.
@@ -146,7 +195,7 @@ fn extended(wanted: [Shape], borders: [Size], length: Size, shape: Shape) -> Siz
   matched + 1
 }
 
-// A lane is an offset, by its rank among those that are followed. `search` has no more than 214.
+// A lane is an offset, by its rank among those that are followed. `search` has no more than 150.
 type Lane = u8
 
 // The cheapest way to a point, by the lane that it's in.

@@ -60,7 +60,7 @@ fn check(edit rng: random.Rng, items: Items, percent: Size, inserted: Size) {
 fn main() {
   var rng = random.new(1)
   for items in Items.all {
-    check(edit rng, items, percent: 4, inserted: rng.below(20))
+    check(edit rng, items, percent: 4, inserted: rng.below(200))
     check(edit rng, items, percent: 5 + rng.below(90), inserted: 0)
   }
 }

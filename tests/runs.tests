@@ -1,7 +1,7 @@
 // Checks that a patch to a long list takes about an operation for each item that really changed,
 // however the values repeat.
 
-import pathpatch { Value }
+import pathpatch { Operation, Value }
 import random { Rng }
 
 // How a list's values repeat.
@@ -47,9 +47,23 @@ fn disturb(edit rng: Rng, edit numbers: List<Int>) -> Size {
   count
 }
 
+// A copy and the removal of the item that it stands in for count as the replace that they shorten.
+fn step_count(operations: [Operation]) -> Size {
+  var count = operations.size
+  for at in 1..operations.size {
+    if operations[at - 1] is :copy(_, [index], _)
+        and operations[at] is :remove([next])
+        and index.to_int().map(number => number + 1) == next.to_int() {
+      count -= 1
+    }
+  }
+
+  count
+}
+
 fn expect_about(count: Size, before: [Int], after: [Int]) {
   operations = pathpatch.diff(document(before), document(after)).operations
-  expect operations.size <= count + count / 20
+  expect step_count(operations) <= count + count / 20
   expect operations.all(operation => not operation.path().is_empty())
 }
 
