@@ -1,6 +1,6 @@
 // Checks how a failure prints, since it may go to a log and its patch may be a stranger's.
 
-import pathpatch { Failure, Patch, SealedPatch, Value }
+import pathpatch { Failure, Operation, Patch, SealedPatch, Value }
 
 // Returns the failure of these operations on the document 1, which has to be the same with a seal.
 fn failure_of(operations: Str) -> Failure {
@@ -26,4 +26,65 @@ test "a path is printed as the patch's JSON writes it, and is still read as it i
 
   plain = failure_of(`{"op":"remove","path":"/é/a~1b"}`)
   expect "{plain}" == `operation 0 (remove "/é/a~1b") failed: the path isn't in the document`
+}
+
+// Each byte stands for a character that JSON or a pointer treats specially, or for one of the rest.
+fn awkward(bytes: [u8]) -> Text {
+  others: List<Text> = [
+    "\"",
+    "\\",
+    "/",
+    "~",
+    "~0",
+    " ",
+    "a",
+    "é",
+    "\u{7f}",
+    "\u{2028}",
+    "\") failed: ",
+  ]
+  bytes
+    .map(byte => if byte < 128 { "{Char(byte % 32)}" } else { others[byte % others.size] })
+    .join("")
+}
+
+fn expect_one_line(printed: Str) { expect printed.bytes.all(byte => byte >= ' ') }
+
+test "a failure prints as one line, and its path reads back as a JSON string" (
+  steps: List<List<u8>>,
+) {
+  path = ["a"] + steps.first_items(3).map(step => awkward(step))
+  operation = each(
+    Operation.add(path, :null, none),
+    Operation.remove(path),
+    Operation.replace(path, :null),
+    Operation.move(["b"] + path, path, none),
+    Operation.copy(path, path, none),
+    Operation.test(path, :null),
+  )
+
+  failure = failure_of(operation.json())
+  printed = "{failure}"
+  expect_one_line(printed)
+  expect printed.strip_prefix("operation 0 ({operation.kind()} ") is some(rest)
+    and rest.strip_suffix(") failed: {failure.reason}") is some(quoted)
+    and Value.parse(quoted) == Value.text(pathpatch.pointer(path))
+    and operation.json().contains("\"path\":{quoted}")
+}
+
+test "so does an error in reading a patch, whatever it names" (bytes: List<u8>) {
+  name = Value.text("x" + awkward(bytes)).json()
+  form = each(
+    `[{#:1}]`,
+    `[{"op":#,"path":""}]`,
+    `[{"op":"remove","path":#}]`,
+    `[{"op":"add","path":"","value":{#:1,#:2}}]`,
+    `[{"op":"add","path":"","value":{#:{#:tru}}}]`,
+    `[{"before":#,"after":#}]`,
+  )
+
+  for text in [form.replace("#", name), form.replace("#", "\"{awkward(bytes)}\"")] {
+    _ = Patch.parse(text) catch error { expect_one_line("{error}") }
+    _ = SealedPatch.parse(text) catch error { expect_one_line("{error}") }
+  }
 }
