@@ -2,6 +2,7 @@
 
 part meaning/depths, meaning/patches
 
+import json
 import ./change {
   Action, Outcome, Reason, Reversal, change, changed, dropped_by, leads_back, removal_is_added_back,
   reversal_reverses, take_back, what_a_change_drops,
@@ -16,7 +17,7 @@ pub data Failure { index: Size, kind: Text, path: Path, reason: Reason }
 
 Failure is Shown {
   fn text(self) -> Text {
-    "operation {@index} ({@kind} \"{paths.pointer(@path)}\") failed: {@reason}"
+    "operation {@index} ({@kind} {json.quote(paths.pointer(@path))}) failed: {@reason}"
   }
 }
 
