@@ -222,15 +222,13 @@ test "a tested patch moves a spare out of their list straight over the member th
   expect patch.ends_with("; test /_0 []; remove /_0")
 }
 
-test "an object that over 200 members are copied into arrives with null for each" {
-  few = changes(`{"z":#z}`, "\{\"z\":#z,\"a\":\{{members(200, "#z")}\}\}")
-  expect few.starts_with("add /a \{\}; copy /z /a/k0; copy /z /a/k1; ")
+fn with_copies(count: Size) -> Text { "\{\"z\":#z,\"a\":\{{members(count, "#a")}\}\}" }
 
-  after = "\{\"z\":#z,\"a\":\{{members(201, "#z")}\}\}"
-  expect changes(`{"z":#z}`, after)
-    .starts_with("add /a \{{members(201, "null")}\}; copy /z /a/k0; ")
-  expect tested_changes(`{"z":#z}`, "\{\"z\":#z,\"a\":\{{members(202, "#a")}\}\}")
-    .ends_with("; test /a/k201 null; copy /a/k0 /a/k201")
+test "an object that thousands of members are copied into arrives with null for each" {
+  expect changes(`{"z":#z}`, with_copies(1_000)).starts_with(`add /a {"k0":#a}; copy /a/k0 /a/k1; `)
+  expect changes(`{"z":#z}`, with_copies(8_000)).starts_with(`add /a {"k0":#a,"k1":null,"k2":null,`)
+  expect tested_changes(`{"z":#z}`, with_copies(8_000))
+    .ends_with("; test /a/k7999 null; copy /a/k0 /a/k7999")
 }
 
 fn ranking(id_at: fn(Size) -> Int, version: Int) -> Text {

@@ -13,6 +13,7 @@ import ../core/value { Value }
 import ./layout { Layout }
 import ./outline { Node, Outline }
 import ./plan { Plan, Slot, SlotId }
+import ./shifts
 
 // An insertion or a removal takes time in proportion to the size of its list or object. So a patch
 // makes no more than this many in one of them for reasons of its own.
@@ -116,7 +117,7 @@ fn Writer.emit(edit self, payer: SlotId?, take operation: Operation) {
   if @script.room >= 0 { @script.operations.push(operation) }
 }
 
-// If many members are to be copied into a written object, it arrives with a null for each of them.
+// If copying members into a written object would be slow, it arrives with a null for each of them.
 fn Writer.reserve_members(edit self, slot: Slot) {
   if slot.child_count <= max_insertions or @outline.nodes[slot.new_id()].value is :list(_) {
     return
@@ -125,7 +126,12 @@ fn Writer.reserve_members(edit self, slot: Slot) {
   copies = List
     .filled_by(slot.child_count, at => slot.first_child + at)
     .filter(id => @plan.slots[id].fate is :fetched(:old_node(_, _) | :earlier_slot(_)))
-  if copies.size <= max_insertions { return }
+
+  // The nulls make the patch longer. Adding a member is some 8 times as slow as shifting an item.
+  if copies.size <= max_insertions or not shifts.are_slow(8 * copies.size, slot.child_count) {
+    return
+  }
+
   for id in copies {
     _ = @reserved.add(id)
     @layout.fill(id)

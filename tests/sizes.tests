@@ -178,6 +178,27 @@ test "nor are they when many values are passed between records" (seed: u64, with
   expect_no_long_edits(replayed(before, patch, with_tests), after, top, with_tests)
 }
 
+test "a member isn't copied over a null in a wide object if sending it is a byte shorter" {
+  with_tests = each(false, true)
+  members = List.filled_by(9_000, at => {
+    "\"k{at}\":\"{"x".repeat(if at < 8_000 { 150 } else { at % 125 })}\""
+  })
+
+  before = filled_in(`{"z":$}`, "")
+  after = filled_in(`{"z":$,"a":{#}}`, members.join(","))
+  patch = pathpatch.diff(before, after, with_tests)
+  expect patch.json().contains(`"k1":null`)
+  expect_no_long_edits(replayed(before, patch, with_tests), after, [], with_tests)
+
+  copied = patch.operations.filter(operation => operation is :copy(_, _, _))
+  for operation in copied {
+    path = operation.path()
+    tested = if with_tests { cost_of(:test(path, :null)) } else { 0 }
+    expect after.get(path) is some(member)
+      and "null".size + tested + cost_of(operation) <= member.json().size
+  }
+}
+
 // Random edits are seldom within a byte of their replacement, so this passes through the tie. The
 // item has a longer or a shorter index when the patch is done with it.
 test "an item that shifts is replaced as soon as that's a byte shorter" {
