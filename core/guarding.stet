@@ -3,8 +3,9 @@
 part meaning/losses
 
 import ./applying { after_all, dropped }
+import ./change { changed }
 import ./patch { Operation }
-import ./value { Value, are_alike }
+import ./value { Value, are_alike, value_at }
 
 // Returns true if each operation that could drop a value comes right after a test of its path.
 pub fn is_guarded(operations: [Operation]) -> Bool {
@@ -36,9 +37,11 @@ fn has_guard(operations: [Operation], index: Size) -> Bool {
 }
 
 // Taking a move's source out may shift or change its destination, and then a test of that path
-// shows nothing. It can't if the source is inside another part of the top level.
-fn are_apart(source: [Text], path: [Text]) -> Bool {
-  source.size > 1 and path.size > 0 and source[0] != path[0]
+// shows nothing. It can't if the paths part ways before the source's last step.
+pub fn are_apart(source: [Text], path: [Text]) -> Bool {
+  decreases source.size
+
+  source.size > 1 and path.size > 0 and (source[0] != path[0] or are_apart(source[1..], path[1..]))
 }
 
 fn only_inserts(path: [Text], position: Size?) -> Bool {

@@ -27,10 +27,12 @@ fn guards_move(source: Str, path: Str) -> Bool {
 
 // A test only guards a move that can't disturb what was tested.
 test guards_move {
-  "/b/0", "/a"   => true
-  "/b/0", "/a/c" => true
-  "/0", "/1/c"   => false
-  "/a/0", "/a/1" => false
-  "/a/0", "/a"   => false
-  "/a/0", ""     => false
+  "/b/0", "/a"     => true
+  "/b/0", "/a/c"   => true
+  "/a/b/0", "/a/c" => true
+  "/a/0", "/a/1/c" => false
+  "/0", "/1/c"     => false
+  "/a/0", "/a/1"   => false
+  "/a/0", "/a"     => false
+  "/a/0", ""       => false
 }

@@ -215,11 +215,15 @@ test "a tested patch never overwrites by a move or an insertion" {
     == "test /a #a; move /a /b/0 @0; test /b/1 1; remove /b/1"
 }
 
-test "a tested patch moves a spare out of their list straight over the member that it tested" {
-  before = "\{{members(201, `{"a":$,"b":[$]}`)}\}"
-  patch = tested_changes(before, "\{{members(201, `{"a":[$],"b":$}`)}\}")
-  expect patch.contains("; test /k0/a \"{0.zero_pad(200)}\"; move /_0/200 /k0/a; ")
-  expect patch.ends_with("; test /_0 []; remove /_0")
+test "a tested patch moves a value straight over the member of a wide object that it tested" {
+  rest = members(200, "$")
+  expect tested_changes("[\{\"a\":1,\"b\":[#a,#b],{rest}\}]", "[\{\"a\":#a,\"b\":[#b],{rest}\}]")
+    == "test /0/b/0 #a; test /0/a 1; move /0/b/0 /0/a"
+}
+
+test "a tested patch checks that its list of spares is empty" {
+  expect tested_changes("\{{members(201, `{"a":$}`)}\}", "\{{members(201, `{"a":[$]}`)}\}")
+    .ends_with("; test /_0 []; remove /_0")
 }
 
 fn with_copies(count: Size) -> Text { "\{\"z\":#z,\"a\":\{{members(count, "#a")}\}\}" }

@@ -88,8 +88,6 @@ pub fn Layout.shift(edit self, id: SlotId, place: Size) {
   @spots[id].place = @container(id).first_place + place
 }
 
-pub fn Layout.is_in(self, id: SlotId, container: SlotId) -> Bool { @spots[id].parent == container }
-
 pub fn Layout.is_item(self, id: SlotId) -> Bool { id != 0 and @container(id).is_list }
 
 pub fn Layout.path(self, id: SlotId) -> Path {

@@ -7,6 +7,7 @@
 // one wouldn't do: the receiver may have an object where we have a list, or the reverse, and then
 // an insertion or a removal shifts the indexes on just one side.
 
+import ../core/guarding
 import ../core/patch { Operation }
 import ../core/paths
 import ../core/value { Value }
@@ -233,10 +234,6 @@ fn Writer.fill_shelf(edit self, shelved: [SlotId]) {
   }
 }
 
-fn Writer.is_shelved(self, id: SlotId) -> Bool {
-  @shelf is some(shelf) and @layout.is_in(id, shelf)
-}
-
 fn Writer.remove_shelf(edit self) {
   path = @layout.path(@shelf else return)
   if @plan.with_tests { @emit(none, :test(path, :list([]))) }
@@ -384,20 +381,22 @@ fn Writer.move_from(edit self, source: SlotId, id: SlotId) {
     return
   }
 
-  // Taking the source out may shift the destination, so a test can't say what a move would
-  // overwrite. A tested patch removes that value first, unless the source is on the shelf.
-  is_cleared = @plan.with_tests and @is_overwritten(id) and not @is_shelved(source)
-  if is_cleared {
-    @remove(id, payer: id)
-  } else if @is_overwritten(id) {
-    @test_old_value(id, destination)
-  }
-
+  // Taking the source out may shift the destination, so a test can't always say what a move would
+  // overwrite. A tested patch removes that value first, unless that's needless and shifts a wide
+  // object.
+  is_direct = @is_in_wide_container(id) and guarding.are_apart(source_path, destination)
+  is_cleared = @plan.with_tests and @is_overwritten(id) and not is_direct
+  if is_cleared { @remove(id, payer: id) }
   if not (@staged.has(id) or @covered.has(source)) { @test_old_value(source, source_path) }
+  if @is_overwritten(id) and is_direct { @test_old_value(id, destination) }
   @layout.vacate(source)
   position = if is_cleared { @new_position(id) } else { @stated_position(id) }
   @fetch(id, :move(source_path, destination, position))
   if is_cleared { @layout.fill(id) }
+}
+
+fn Writer.is_in_wide_container(self, id: SlotId) -> Bool {
+  @plan.slots[id].parent is some(parent) and @plan.slots[parent].child_count > max_insertions
 }
 
 fn Writer.copy_from(edit self, take source: List<Text>, id: SlotId) {

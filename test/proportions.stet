@@ -18,6 +18,7 @@ type Edit =
   | passed_on      // Each gets a value that another one loses.
   | ranked         // Each gets all of another one's values.
   | reranked       // The same, but one of those changes too.
+  | promoted       // Each even one becomes an item that the next one loses.
   | reset          // All become the same.
   | rewritten      // Most change completely, and a few long ones stay.
 
@@ -44,6 +45,8 @@ fn versions(kind: Edit, id: Int, other: Int) -> (Text, Text) {
     :passed_on => (record(id, x, y), record(id, x, long("y", other)))
     :ranked => (record(id, x, y), record(other, long("x", other), long("y", other)))
     :reranked => (record(id, "5", long("xyz", id)), record(other, "4", long("xyz", other)))
+    :promoted if id % 2 == 0 => ("\{\}", record(id + 1, long("xyz", id + 1), "1"))
+    :promoted => ("\{\"next\":[{record(id, long("xyz", id), "1")}]\}", `{"next":[]}`)
     :reset => (record(id, "{id}", "{-id}"), record(-1, long("t", 1), "null"))
     :rewritten if other % 6 == 0 => (record(id, x, y), record(id, x, y))
     :rewritten => (record(id, "1", "2"), record(-1 - id, "3", "4"))
@@ -79,7 +82,7 @@ fn check(edit rng: random.Rng, kind: Edit, with_tests: Bool, ignore_member_order
   reading = Clock.monotonic() - started
 
   title = "{kind.name}, {place.name}, tests {with_tests}, any order {ignore_member_order}"
-  sent = trips.generate(title, before, after, reading * 20, with_tests, ignore_member_order)
+  sent = trips.generate(title, before, after, reading * 40, with_tests, ignore_member_order)
   trips.receive(title, held, sent, wanted, reading * 5, ignore_member_order)
 }
 

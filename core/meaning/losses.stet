@@ -38,4 +38,20 @@ proof fn a_guard_protects(document: Value, operations: [Operation], index: Size)
   claim drops_only_a_tested_value(document, operations, index)
 
   if index > 0 { applying.last_applies(document, operations[..index]) }
+  if operations[index] is :move(source, path, _)
+      and after_all(document, operations[..index]) is some(reached) {
+    a_removal_apart_changes_nothing(reached, source, path)
+  }
+}
+
+proof fn a_removal_apart_changes_nothing(node: Value, source: [Text], path: [Text]) {
+  decreases source.size
+
+  claim if are_apart(source, path) and changed(node, source, :remove, :null) is some(taken) {
+    identical(value_at(taken.node, path), value_at(node, path))
+  }
+
+  if source.size > 1 and path.size > 0 and node.position_of(source[0]) is some(at) {
+    a_removal_apart_changes_nothing(node.children()[at], source[1..], path[1..])
+  }
 }
