@@ -27,7 +27,7 @@ Add it to your program with `stet add DIR local/pathpatch`, where DIR is this fo
 | `Patch.parse(text)`, `patch.json()` | Read and write a patch. Its `operations` are a list that you can also inspect or build. |
 | `Value.parse(text)`, `value.json()` | Read and write a document. `Value.of_tree` and `value.tree()` convert from and to a `json.Tree`, and `value.get(path)` looks inside. |
 
-Applying fails with a `Failure`, which has the operation's `index`, `kind` and `path`, and a `reason`. It prints as `operation 0 (test "/open/0") failed: the document has a different value there`.
+Applying fails with a `Failure`, which has the operation's `index`, `kind` and `path`, and a `reason`. It prints as `operation 0 (test "/open/0") failed: the document has a different value there`. The path is printed as the patch's JSON writes it, escapes and all, so a failure is always one line. The `path` field has no escapes.
 
 ## The format
 A patch is written as JSON Patch (RFC 6902). In Stet a path is a list of keys and indexes, such as `["users", "0", "name"]`.
@@ -138,7 +138,18 @@ A wrong guess only makes the patch longer. The rule has these limits:
 - A patch with tests sends the new value too if it replaces the document's top level around it.
 
 ## Sizes
-Between two 15 MB lists of 200,000 records, 1% of them edited, `diff` took 0.6 s, and applying its 99 KB patch in place took 2 ms. Renaming and editing each of 5,000 lists in a 3 MB document took `diff` 1.6 s, since a patch with such moves is also planned without them. Each insertion or removal takes time in proportion to the length of its list or object, about 1 ms at 200,000 members, and `diff` pays that too. So many of them in one place are slow: adding or removing 100,000 of 200,000 members takes about a minute, and shuffling an object of 40,000 takes 15 s. With member order ignored, a shuffled object of 50,000 records takes `diff` 0.5 s.
+Between two 15 MB lists of 200,000 records, 1% of them edited, `diff` took 0.6 s, and applying its 99 KB patch in place took 2 ms. Renaming and editing each of 5,000 lists in a 3 MB document took `diff` 1.6 s, since a patch with such moves is also planned without them. With member order ignored, a shuffled object of 50,000 records takes `diff` 0.5 s.
+
+**Wide objects.** Changing values inside an object's records takes time about in proportion to the document and the patch, in whatever order the patch visits them. Changing each of 200,000 records took `diff` 1 to 2 s, and applying 0.3 s. A small patch searches the object for each operation, at up to 1 ms for 200,000 members. One that keeps searching gets an index, which holds a copy of the object's names until the patch is applied.
+
+**Long lists.** If one run is inserted or removed, or a list loses a run at its front and gains one at its end, the patch takes about one operation for each item in those runs, even if values repeat and a few other items change. Items that change in place are replaced or edited there: flipping 4% of 1,000,000 flags took `diff` 1 s, and applying 0.1 s. The list is still replaced whole if that's smaller.
+
+These limits remain:
+- **Many real insertions or removals in one list or object are slow.** Each takes time in proportion to its length, about 1 ms at 200,000 members or 1,000,000 items, and `diff` pays that too. Adding or removing 100,000 of 200,000 members takes about a minute, and shuffling an object of 40,000 takes 15 s. Renaming members, reordering items, and moving the parts of one list or object into a new one all count.
+- **Dozens of long runs in one list of repeated values may not all be found.** Then the patch is longer, and may replace the list. Among flags that are flipped too, a hundred scattered insertions can double it.
+- **A repeated item may be sent though the receiver has an equal one.** That's when so many change in place that moving them would take over about 0.2 s, and the list has over 250 items for each of the item's bytes. Longer ones are still moved or copied, however long that takes.
+
+**Memory.** `diff` needs far more than the documents' text. With both documents read, expect about 250 bytes for each value in either, counting every number, string, list and object, and nearly twice that if they're unrelated. Two 14 MB lists of 200,000 records took 0.4 GB, and two lists of 1,000,000 flags 0.5 GB. Two unrelated grids of 2,000 by 2,000 numbers, 16 MB each, took up to 3.7 GB, and 20 s to decide on one replace.
 
 Applying a sealed patch writes and hashes the whole document twice, so a small one took 0.1 to 0.3 s on a 6 MB document. A history holds two documents, its oldest and its current one, and the patch for each change that it remembers. `patch_from` replays those on a copy of the oldest, and then calls `diff`, twice if it can't ignore member order after all, so if many receivers ask for one version, keep its answer until the next change.
 
@@ -172,6 +183,8 @@ The generator isn't proved. So `diff`, `diff_sealed` and a history try each patc
 - That a fingerprint is the SHA-256 of the text that's described above. The proofs only use that a document always has the same one. That two documents don't share one is assumed of SHA-256.
 - That a sealed patch has the operations of the plain one, and that a history's patch is the one that `diff_sealed` gives.
 - That with member order ignored, `diff` spends no operation on it, puts new members last, finds shuffled values, and takes under 5 seconds on 50,000 shuffled records.
+- That changes inside a wide object's records, and changes in place in a long list, take about as long as "Sizes" says, and that a run or a window takes about an operation for each item.
+- That a failure prints as one line, with a path that reads back as a JSON string.
 - That a small sealed patch applies to a 6 MB document in under a second, and that a history doesn't keep a document for each change.
 - That `diff` passes its own checks, so that it doesn't panic, and that it finds moves and copies, with edits or without.
 - That no subtree's edits are longer than replacing it, in lists as well as objects, and that a move and edits are never longer than sending the value. A patch isn't always the shortest possible.
