@@ -158,7 +158,8 @@ fn learn(
     if slot.fate is :edited {
       var cost = replace_cost(outline, slot.old_id(), slot.new_id(), draft.with_tests)
       if written.written_costs.get(id) is some(resent) { cost = min(cost, resent) }
-      copied_saving = if draft.with_tests { 0 } else { savings[slot.new_id() - outline.new_root] }
+      may_copy = not (draft.with_tests or slot.is_pinned)
+      copied_saving = if may_copy { savings[slot.new_id() - outline.new_root] } else { 0 }
       cost -= max(copied_saving, relocated_savings.get(id) else 0)
       if cost < costs[id] {
         costs[id] = cost

@@ -330,3 +330,18 @@ test "repeats aren't copied into a long list that's replaced, if that's slow, bu
   expect generate(:list([long, ones]), after, with_tests: false).operations.size == 1
   expect generate(:list([long]), after, with_tests: false).operations.size == 30_001
 }
+
+test "a repeated record that isn't to be copied is edited, though copying it would be shorter" {
+  record = List.filled_by(2, kind => {
+    Value.parse(
+      "\{\"a\":{kind},\"b\":{kind},\"c\":{kind},\"d\":{kind},\"e\":[{"100,".repeat(45)}1]\}"
+    )
+  })
+
+  // A long list of anything makes shifts slow.
+  rest = List.filled(100_000, Value.null)
+  before = List.filled_by(6_000, at => record[at / 3_000]) + rest
+  after = List.filled(6_000, record[1]) + rest
+  operations = generate(:list(before), :list(after), with_tests: false).operations
+  expect operations.all(operation => operation is :replace([_, _], _))
+}
