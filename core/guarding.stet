@@ -41,6 +41,7 @@ fn has_guard(operations: [Operation], index: Size) -> Bool {
 pub fn are_apart(source: [Text], path: [Text]) -> Bool {
   decreases source.size
 
+  // allow(deep-input): the paths are a generated patch's, so they're no deeper than its documents.
   source.size > 1 and path.size > 0 and (source[0] != path[0] or are_apart(source[1..], path[1..]))
 }
 

@@ -31,7 +31,7 @@ pub fn align(outline: Outline, old_parent: Node, new_parent: Node) -> List<Row> 
 }
 
 // Leaves each old member where it is, and puts the new ones last. The patch then visits members in
-// the receiver's order, so that it finds each one right after the last, however wide the object is.
+// the old document's order, so that a receiver with that order finds each one right after the last.
 fn rows_in_old_order(outline: Outline, old_parent: Node, new_parent: Node) -> List<Row> {
   (before, after) = (outline.children(old_parent), outline.children(new_parent))
   var old_rows = List.filled_by(before.size, at => Row.removed(at)), added = List<Row>()

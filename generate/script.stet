@@ -16,8 +16,8 @@ import ./outline { Node, Outline }
 import ./plan { Plan, Slot, SlotId }
 import ./shifts
 
-// An insertion or a removal takes time in proportion to the size of its list or object. So a patch
-// makes no more than this many in one of them for reasons of its own.
+// An insertion or a removal takes time in proportion to the size of its list or object. This many
+// are quick in any of them, but a patch avoids making more for reasons of its own.
 const max_insertions = 200
 
 // `costs` has the bytes that each slot's own operations take, each with its comma. For each fetched
