@@ -1,25 +1,18 @@
 # Notes
 
-## Open questions
-**Where speed costs more than a tenth in size, is speed still what you want?** I took it that it is. It costs more in two cases, both only where the shorter patch would be slow:
-- **Repeated items that change in place in a long list.** A move or a copy can't overwrite an item without shifting the list, so these are edited or sent. Changing 4% of 300,000 strings of 80 bytes takes 1.5 MB, as the plain replaces do. Moving them took 0.5 MB, and 2 s to apply.
-- **A wide object that's replaced, with thousands of members copied into it.** It arrives with a null for each, which can make the patch a third longer.
-
 ## Rules that must always hold
+These hold for sealed patches as well as plain ones.
 1. The patch that I generate turns my old document into exactly my new one. If I ask to ignore member order, it does so apart from that order.
 2. A patch applies completely, or leaves my document as it was.
-3. When a patch fails, I'm told which operation failed.
+3. When a patch fails, I'm told which operation failed, or else what its seal found.
 4. The undo patch gives me back exactly the document that I had.
-5. I never send edits to a subtree when replacing it whole would be smaller.
+5. I never send edits to a subtree, or a move and edits, when sending it whole would be smaller, tests included.
 6. A patch with tests never destroys a value that its sender didn't expect to be there.
 7. A patch means the same after it's been written as JSON and read back.
-8. I never send a move and edits when sending the subtree whole would be smaller, tests included.
-9. A sealed patch applies only to a document with its "before" fingerprint, and gives only one with its "after". Otherwise my document is left as it was.
-10. A receiver at any version that the history knows reaches exactly the current document with one patch.
-11. The rules for plain patches hold for sealed ones too. A failure names an operation if one failed, and otherwise says what the seal found.
-12. Unless I ask to ignore member order, that option changes no patch, and makes none slower to generate.
-13. If I only change values inside a wide object's records, then generating, applying and undoing take time about in proportion to the sizes of the document and the patch, whatever order my receiver's members are in.
-14. A printed failure has no character below U+0020, whatever the patch says, and its path reads back exactly as a JSON string.
+8. A sealed patch applies only to a document with its "before" fingerprint, and gives only one with its "after".
+9. A receiver at any version that the history knows reaches exactly the current document with one patch.
+10. If I only change values inside a wide object's records, then generating, applying and undoing take time about in proportion to the sizes of the document and the patch, whatever order my receiver's members are in.
+11. A printed failure has no character below U+0020, whatever the patch says, and its path reads back exactly as a JSON string.
 
 ## Other rules that a user would notice
 - "Exactly" covers the order of an object's members and how a number is spelled, so both ends can compare a hash of the text.
@@ -50,6 +43,6 @@
 - An error in reading a sealed patch gives a place in its JSON, so it counts the seal: `[1].op` is in operation 0.
 - A history's memory grows with the changes that it remembers, and not by a document for each one, even if a change wraps the document or swaps its parts.
 - With member order ignored, several new members go last in the order that the patch brings them, and copies come first. A value that's sent whole has the new document's order, and one that's moved or copied keeps its own.
-- With member order ignored, a patch with tests still gives a new member a `position`, and a patch that catches a receiver up may still spend operations on order. Rules 6 and 10 need those.
+- With member order ignored, a patch with tests still gives a new member a `position`, and a patch that catches a receiver up may still spend operations on order. Rules 6 and 9 need those.
 - With member order ignored, a patch with tests that removes a member to move another value there puts it last.
 - With member order ignored, a seal's "after" and a history's current document are those of what the patch gives, whose order may not be my new document's.

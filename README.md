@@ -147,7 +147,8 @@ Between two 15 MB lists of 200,000 records, 1% of them edited, `diff` took 0.6 s
 These limits remain:
 - **Many real insertions or removals in one list or object are slow.** Each takes time in proportion to its length, about 1 ms at 200,000 members or 1,000,000 items, and `diff` pays that too. Adding or removing 100,000 of 200,000 members takes about a minute, and shuffling an object of 40,000 takes 15 s. Renaming members, reordering items, and moving the parts of one list or object into a new one all count.
 - **Dozens of long runs in one list of repeated values may not all be found.** Then the patch is longer, and may replace the list. Among flags that are flipped too, a hundred scattered insertions can double it.
-- **A repeated item may be sent though the receiver has an equal one.** That's when so many change in place that moving them would take over about 0.2 s, and the list has over 250 items for each of the item's bytes. Longer ones are still moved or copied, however long that takes.
+- **A repeated item may be sent though the receiver has an equal one.** That's when so many change in place that moving them would take over about 0.2 s, and the list has over 250 items for each of the item's bytes. Longer ones are still moved or copied, however long that takes. Changing 4% of 300,000 strings of 80 bytes takes 1.5 MB, where moving them would take 0.5 MB.
+- **A wide object that's sent whole, with thousands of members copied into it, arrives with a null for each.** That keeps it quick to apply, but can make the patch a third longer.
 
 **Memory.** `diff` needs far more than the documents' text. With both documents read, expect about 250 bytes for each value in either, counting every number, string, list and object, and nearly twice that if they're unrelated. Two 14 MB lists of 200,000 records took 0.4 GB, and two lists of 1,000,000 flags 0.5 GB. Two unrelated grids of 2,000 by 2,000 numbers, 16 MB each, took up to 3.7 GB, and 20 s to decide on one replace.
 
