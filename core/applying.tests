@@ -90,3 +90,40 @@ test "a move is undone without carrying its value" {
   undo = apply_in_place(edit document, Patch { operations: [:move(["a"], ["b", "-"], none)] })
   expect undo.json() == `[{"op":"move","from":"/b/0","path":"/a","position":0}]`
 }
+
+fn tested(document: Str, expected: Str) -> Text {
+  outcome(document, "\{\"op\":\"test\",\"path\":\"\",\"value\":{expected}\}")
+}
+
+test "a number whose exponent has over 15 digits matches only its own spelling" {
+  expect tested("1e100000000000000", "10e99999999999999") == "1e100000000000000"
+  expect tested("1e1000000000000001", "10e1000000000000000") == "test_failed"
+  expect tested("1e1000000000000001", "1e1000000000000001") == "1e1000000000000001"
+}
+
+// Sets each of the members "k0" to "k999", in an order that gets their object an index.
+fn scattered_replaces(number: Str) -> List<Operation> {
+  List.filled_by(1_000, turn => Operation.replace(["k{turn * 373 % 1_000}"], Value.parse(number)))
+}
+
+test "a move that shifts every member of an indexed object is followed, undone and rolled back" {
+  original = Value.parse("\{{List.filled_by(1_000, at => "\"k{at}\":{at}").join(",")}\}")
+  var patch = Patch { operations: scattered_replaces("-1") }
+  patch.operations.push(:move(["k0"], ["k0"], none))
+  patch.operations.append(scattered_replaces("-2"))
+
+  var document = copy original
+  undo = apply_in_place(edit document, patch)
+  expect document.json()
+    == "\{{List.filled_by(1_000, at => "\"k{(at + 1) % 1_000}\":-2").join(",")}\}"
+  _ = apply_in_place(edit document, undo)
+  expect document == original
+
+  patch.operations.push(:remove(["k1000"]))
+  expect apply_in_place(edit document, patch) fails Failure { index: 2_001, reason: :not_found, .. }
+  expect document == original
+}
+
+test "a whole surrogate pair is read as its character" {
+  expect outcome("\{\}", `{"op":"add","path":"/a","value":"\ud83d\ude00"}`) == `{"a":"😀"}`
+}

@@ -85,3 +85,11 @@ test "a seal can't give a fingerprint twice" {
   text = filled(`[{"before":OLD,"after":NEW,"after":OLD},EDIT]`)
   expect SealedPatch.parse(text) fails json.Error { cause: :duplicate_name, .. }
 }
+
+test "half a surrogate pair is refused, in a value or a path, with a seal or without" {
+  operation =
+    each(`{"op":"add","path":"/a","value":"\ud83d"}`, `{"op":"add","path":"/\ud83d","value":1}`)
+  seal = filled(`{"before":OLD,"after":NEW}`)
+  expect Patch.parse("[{operation}]") fails json.Error { cause: :invalid, .. }
+  expect SealedPatch.parse("[{seal},{operation}]") fails json.Error { cause: :invalid, .. }
+}

@@ -221,6 +221,19 @@ test "a tested patch moves a value straight over the member of a wide object tha
     == "test /0/b/0 #a; test /0/a 1; move /0/b/0 /0/a"
 }
 
+// Returns the patch with tests that moves an item over a member, in an object of this many members.
+fn move_over_member(width: Size) -> Text {
+  (x, y) = ("\"{"x".repeat(100)}\"", "\"{"y".repeat(100)}\"")
+  rest = List.filled_by(width - 2, at => "\"k{at}\":{at}").join(",")
+  tested_changes("\{\"a\":1,\"b\":[{x},{y}],{rest}\}", "\{\"a\":{x},\"b\":[{y}],{rest}\}")
+    .replace(x, "X")
+}
+
+test "an object is wide if it has over 200 members" {
+  expect move_over_member(200) == "test /a 1; remove /a; test /b/0 X; move /b/0 /a @0"
+  expect move_over_member(201) == "test /b/0 X; test /a 1; move /b/0 /a"
+}
+
 test "a tested patch checks that its list of spares is empty" {
   expect tested_changes("\{{members(201, `{"a":$}`)}\}", "\{{members(201, `{"a":[$]}`)}\}")
     .ends_with("; test /_0 []; remove /_0")

@@ -88,3 +88,24 @@ test "so does an error in reading a patch, whatever it names" (bytes: List<u8>) 
     _ = SealedPatch.parse(text) catch error { expect_one_line("{error}") }
   }
 }
+
+fn printed_failure(operation: Str) -> Text {
+  _ = pathpatch.apply(Value.parse(`{"a":{}}`), Patch.parse("[{operation}]")) catch failure {
+    return "{failure}"
+  }
+
+  panic("the patch should have failed")
+}
+
+test "each reason prints in words" {
+  expect printed_failure(`{"op":"copy","from":"/x","path":"/b"}`)
+    == `operation 0 (copy "/b") failed: the "from" path isn't in the document`
+  expect printed_failure(`{"op":"add","path":"/a","value":1,"position":0}`)
+    == `operation 0 (add "/a") failed: the member should be new, but it exists`
+  expect printed_failure(`{"op":"add","path":"/b","value":1,"position":2}`)
+    == `operation 0 (add "/b") failed: the position is past the end of the object`
+  expect printed_failure(`{"op":"move","from":"/a","path":"/a/b"}`)
+    == `operation 0 (move "/a/b") failed: a value can't be moved into itself`
+  expect printed_failure(`{"op":"remove","path":""}`)
+    == `operation 0 (remove "") failed: the whole document can't be removed`
+}

@@ -76,6 +76,18 @@ test "a patch between equal documents applies, and isn't a repeat" {
   expect outcome(report(1), patch) is none
 }
 
+test "an old patch applies again once the document has come back to its \"before\"" {
+  (first, second) = (Value.parse(`{"n":1}`), Value.parse(`{"n":2}`))
+  patch = diff_sealed(first, second)
+  var document = copy first
+  _ = pathpatch.apply_sealed_in_place(edit document, patch)
+  expect outcome(document, patch) == some(:repeat)
+
+  _ = pathpatch.apply_sealed_in_place(edit document, diff_sealed(second, first))
+  _ = pathpatch.apply_sealed_in_place(edit document, patch)
+  expect document == second
+}
+
 fn printed(failure: SealedFailure) -> Text { "{failure}" }
 
 test "each failure prints as a sentence" {

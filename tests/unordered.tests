@@ -178,6 +178,22 @@ test "a sealed patch is the same as without the option, if no member is out of o
   expect diff_sealed(before, after, ignore_member_order: true) == diff_sealed(before, after)
 }
 
+test "the next sealed patch has to start from the receiver's order, and not the sender's" {
+  (first, second, third) =
+    (parsed(`{"t":T,"n":1}`), parsed(`{"n":2,"t":T}`), parsed(`{"n":3,"t":T}`))
+  held =
+    pathpatch.apply_sealed(first, diff_sealed(first, second, ignore_member_order: true)).document
+  expect held == parsed(`{"t":T,"n":2}`)
+
+  var refusal: pathpatch.SealedFailure? = none
+  from_sender = diff_sealed(second, third, ignore_member_order: true)
+  _ = pathpatch.apply_sealed(held, from_sender) catch failure { refusal = failure }
+  expect refusal == some(:wrong_version(fingerprint(held)))
+
+  from_receiver = diff_sealed(held, third, ignore_member_order: true)
+  expect pathpatch.apply_sealed(held, from_receiver).document == parsed(`{"t":T,"n":3}`)
+}
+
 test "a seal names the document that its patch gives, in the receiver's order" (seed: u64) {
   var rng = random.new(seed)
   for _ in 0..10 {
