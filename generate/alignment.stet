@@ -55,13 +55,24 @@ fn pair_members(before: [Node], after: [Node]) -> Origins {
   after.map(member => positions.get(member.name))
 }
 
+// Each pass pairs only what the earlier ones left, so the pairs that save the most come first.
 fn pair_items(outline: Outline, before: [Node], after: [Node]) -> Origins {
+  // Equal items that are in order take no operation, and mark out the gaps that the rest are in.
   var origins = pair_equal_items(outline, before, after)
+
+  // A repeat has equals all over its list, so the next pass would take it for one that has moved.
   pair_repeats_in_place(before, after, edit origins)
+
+  // An equal item needs a move and no edits, so it goes before one that's only similar.
   pair_moved_items(before, after, edit origins)
+
+  // The giants aren't searched deeply, so they may seem to share nothing. Their size is a weaker
+  // sign than a shared part, so it only counts once those have been paired.
   giants = find_giants(before, after)
   pair_similar_items(outline, before, after, giants, edit origins)
   if giants is some((old_at, new_at)) { pair_if_in_order(edit origins, old_at, new_at) }
+
+  // This pairs items whatever they hold, so it would leave nothing for a later pass.
   pair_neighbors(edit origins, before.size)
   origins
 }
@@ -88,10 +99,10 @@ fn pair_by_diff(before: [Shape], after: [Shape]) -> Origins {
   }
 }
 
-// If moving the remaining items would be slow, pairs those that repeat with their neighbors
-// instead.
+// Pairs the remaining items that repeat with their neighbors, if they're to change in place.
 fn pair_repeats_in_place(before: [Node], after: [Node], edit origins: [Size?]) {
-  if not shifts.are_slow(2 * origins.count(origin => origin is none), after.size) { return }
+  changed_count = origins.count(origin => origin is none)
+  if not shifts.changes_repeats_in_place(changed_count, after.size) { return }
   repeats = shifts.short_repeats(after)
   if repeats.is_empty() { return }
   var neighbors = copy origins

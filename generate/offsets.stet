@@ -38,12 +38,12 @@ data Effort { unpaired: Size = 0, operations: Size = 0, shifts: Size = 0, uneven
 pub fn improve(before: [Shape], after: [Shape], take found: Origins, is_old: [Bool]) -> Origins {
   var usual = effort(found, before.size)
   if usual.operations == (before.size - after.size).abs() { return found }  // It takes that many.
-  if shifts.are_slow(usual.shifts, before.size) {
+  if shifts.prefers_replaces(usual.shifts, before.size) {
     straighten(before, after, edit found)
     usual = effort(found, before.size)
   }
 
-  is_slow = shifts.are_slow(usual.shifts, before.size)
+  is_slow = shifts.prefers_replaces(usual.shifts, before.size)
   if usual.unpaired <= max_exact_changes and not is_slow { return found }
   if not may_be_lost(before, after, usual, misses(after, found, is_old)) { return found }
 

@@ -161,12 +161,12 @@ fn Plan.choose_arrival(
   if node.value is :list(_) { @pin_parts(outline, lessons, id) }
 }
 
-// If a list is written because its edits were too long, its repeats would be copied in one by one,
-// and each would shift the items that are sent with the list.
+// Pins the repeats of a list that's written because its edits were too long, if they're to be sent
+// with it.
 fn Plan.pin_parts(edit self, outline: Outline, lessons: Lessons, id: SlotId) {
   list = outline.nodes[@slots[id].new_id()]
   items = outline.children(list)
-  if not shifts.are_slow(items.size / 2, items.size / 2) { return }
+  if not shifts.may_send_repeats_with_list(items.size) { return }
   var outer = @slots[id]
   while outer.fate is :included and outer.parent is some(parent) { outer = @slots[parent] }
   if not lessons.not_edited.has((outer.before else return, outer.new_id())) { return }
@@ -178,16 +178,17 @@ fn Plan.pin_parts(edit self, outline: Outline, lessons: Lessons, id: SlotId) {
       and not lessons.not_fetched.has(list.first_child + at)
   })
 
-  if not shifts.are_slow(copies.size, items.size - copies.size) { return }
+  if not shifts.sends_repeats_with_list(copies.size, items.size) { return }
   first_child = @slots[id].first_child
   for at in copies { @slots[first_child + at].is_pinned = true }
 }
 
-// Fetching an item in place of another takes an insertion and a removal.
+// Pins the repeats of a list that's edited, if they're to change in place.
 fn Plan.pin_changed_items(edit self, outline: Outline, id: SlotId) {
   list = @slots[id]
   edit items = @slots[list.first_child..list.first_child + list.child_count]
-  if not shifts.are_slow(2 * items.count(slot => slot.is_changed()), items.size) { return }
+  changed_count = items.count(slot => slot.is_changed())
+  if not shifts.changes_repeats_in_place(changed_count, items.size) { return }
   repeats = shifts.short_repeats(outline.children(outline.nodes[list.new_id()]))
   for edit slot in items {
     slot.is_pinned = slot.is_changed() and repeats.has(outline.nodes[slot.new_id()].shape)

@@ -16,10 +16,6 @@ import ./outline { Node, Outline }
 import ./plan { Plan, Slot, SlotId }
 import ./shifts
 
-// An insertion or a removal takes time in proportion to the size of its list or object. This many
-// are quick in any of them, but a patch avoids making more for reasons of its own.
-const max_insertions = 200
-
 // `costs` has the bytes that each slot's own operations take, each with its comma. For each fetched
 // or displaced slot, `written_costs` has what it would take to send the value instead.
 // `shelf_cost` is what no slot pays for: adding and removing a list of spares.
@@ -64,7 +60,7 @@ type Writer {
 
 pub fn write(outline: Outline, plan: Plan, room: Int) -> Script {
   var writer = write_copies(outline, plan, room, shelved: [])
-  if writer.staged.size > max_insertions {
+  if shifts.shelves_spares(writer.staged.size) {
     shelved = writer.staged.keys().filter(id => fits_on_shelf(outline, plan.slots[id]))
     writer = write_copies(outline, plan, room, shelved)
   }
@@ -120,19 +116,14 @@ fn Writer.emit(edit self, payer: SlotId?, take operation: Operation) {
 
 // If copying members into a written object would be slow, it arrives with a null for each of them.
 fn Writer.reserve_members(edit self, slot: Slot) {
-  if slot.child_count <= max_insertions or @outline.nodes[slot.new_id()].value is :list(_) {
-    return
-  }
+  if not shifts.reserves_members(slot.child_count, slot.child_count) { return }  // Even if all are.
+  if @outline.nodes[slot.new_id()].value is :list(_) { return }
 
   copies = List
     .filled_by(slot.child_count, at => slot.first_child + at)
     .filter(id => @plan.slots[id].fate is :fetched(:old_node(_, _) | :earlier_slot(_)))
 
-  // The nulls make the patch longer. Adding a member is some 8 times as slow as shifting an item.
-  if copies.size <= max_insertions or not shifts.are_slow(8 * copies.size, slot.child_count) {
-    return
-  }
-
+  if not shifts.reserves_members(copies.size, slot.child_count) { return }
   for id in copies {
     _ = @reserved.add(id)
     @layout.fill(id)
@@ -396,7 +387,8 @@ fn Writer.move_from(edit self, source: SlotId, id: SlotId) {
 }
 
 fn Writer.is_in_wide_container(self, id: SlotId) -> Bool {
-  @plan.slots[id].parent is some(parent) and @plan.slots[parent].child_count > max_insertions
+  @plan.slots[id].parent is some(parent)
+    and shifts.overwrites_members(@plan.slots[parent].child_count)
 }
 
 fn Writer.copy_from(edit self, take source: List<Text>, id: SlotId) {
