@@ -3,12 +3,10 @@
 // A poor choice here makes a patch longer, but not wrong.
 
 import diff
+import ./costs { typical_operation_cost }
 import ./offsets { Origins }
 import ./outline { Node, NodeId, Outline, Shape }
 import ./shifts
-
-// About how many bytes an operation takes, apart from a value.
-const operation_size = 48
 
 // A child of either side or both, by its index there. A `displaced` pair is out of order with the
 // others, so it has to be moved. It's listed twice: as `vacated` where it was, and where it's
@@ -118,7 +116,7 @@ fn pair_moved_items(before: [Node], after: [Node], edit origins: [Size?]) {
   is_paired = paired_items(origins, before.size)
   var unpaired = Map<Shape, List<Size>>()
   for at, item in reverse before {
-    if not is_paired[at] and item.size >= operation_size {
+    if not is_paired[at] and item.size >= typical_operation_cost {
       unpaired.get_or_insert(item.shape, []).push(at)
     }
   }
@@ -174,7 +172,7 @@ fn pair_similar_items(
     if is_paired[candidate.before] { continue }
     is_paired[candidate.before] = true
     origins[candidate.after] = candidate.before
-    if candidate.shared_bytes < operation_size { weak.push(candidate.after) }
+    if candidate.shared_bytes < typical_operation_cost { weak.push(candidate.after) }
   }
 
   // These share too little to pay for a move.

@@ -4,15 +4,11 @@
 
 import ../core/patch { Patch }
 import ../core/value { Value }
-import ./costs { remove_cost, replace_cost }
-import ./outline { NodeId, Outline }
+import ./costs { empty_fetch_cost, remove_cost, replace_cost, savings_by_copying, staged_cost }
+import ./outline { Outline }
 import ./plan { Lessons, Plan, Slot, SlotId }
 import ./relocating
 import ./script { Script }
-import ./sources { empty_fetch_cost }
-
-// About what a staged copy adds to each of its two operations.
-const spare_cost = `"/_00","position":0`.size
 
 // Most documents settle in two or three rounds. But replacing one subtree can spoil a move into the
 // next, and so on down a chain, with a round for each. So after this many, a move or a copy has to
@@ -217,33 +213,4 @@ fn is_failed_relocation(lessons: Lessons, slot: Slot, cost: Int, written_cost: I
   slot.fate is :written
     and slot.before is some(old_id)
     and lessons.relocates_over(old_id, slot.new_id())
-}
-
-// For each new node, a cautious guess at how much shorter replacing it gets by copying it, or its
-// parts, from the old document. It's what shows that a wrapped or unwrapped value is better copied
-// than edited member by member.
-fn savings_by_copying(outline: Outline, margin: Size) -> List<Int> {
-  root = outline.new_root
-  twins = outline.old_twins(_ => true)
-  var savings = List.filled(outline.nodes.size - root, 0)
-  for id in reverse root..outline.nodes.size {
-    node = outline.nodes[id]
-    if twins[node.shape] is some(twin) {
-      saving = node.size - staged_cost(outline, twin, id) - margin
-      savings[id - root] = max(savings[id - root], saving)
-    }
-
-    // The whole document's parts can't be copied into it once it's overwritten.
-    if node.parent is some(parent) and parent != root {
-      savings[parent - root] += savings[id - root]
-    }
-  }
-
-  savings
-}
-
-// Returns about what it takes to copy an old value to a spare place, and move it on from there.
-fn staged_cost(outline: Outline, old_id: NodeId, new_id: NodeId) -> Int {
-  pointer_sizes = outline.nodes[old_id].pointer_size + outline.nodes[new_id].pointer_size
-  2 * (empty_fetch_cost + spare_cost) + pointer_sizes
 }

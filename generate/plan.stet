@@ -1,9 +1,10 @@
 // Decides what happens to each part of the document, without yet writing any operations.
 
 import ./alignment { Row }
+import ./costs { empty_fetch_cost }
 import ./outline { NodeId, Outline }
 import ./shifts
-import ./sources { Source, Sources, empty_fetch_cost }
+import ./sources { Source, Sources }
 
 pub type SlotId = Size
 

@@ -11,8 +11,9 @@ import ../core/guarding
 import ../core/patch { Operation }
 import ../core/paths
 import ../core/value { Value }
+import ./costs { cost_of, cost_with }
 import ./layout { Layout }
-import ./outline { Node, Outline }
+import ./outline { Outline }
 import ./plan { Plan, Slot, SlotId }
 import ./shifts
 
@@ -97,13 +98,6 @@ fn write_copies(outline: Outline, plan: Plan, room: Int, shelved: [SlotId]) -> W
 
 fn fits_on_shelf(outline: Outline, slot: Slot) -> Bool {
   value.can_be_wrapped(outline.nodes[slot.original else slot.new_id()].value, levels: 2)
-}
-
-pub fn cost_of(operation: Operation) -> Size { operation.json().size + 1 }
-
-// Returns the cost of an operation that has null in place of the node's value.
-fn cost_with(operation: Operation, node: Node) -> Int {
-  cost_of(operation) - "null".size + node.size
 }
 
 // An operation on the shelf itself has no payer.

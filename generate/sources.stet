@@ -1,9 +1,8 @@
 // Finds where a new value can be fetched from, so that the patch needn't carry it.
 
+import ./costs { empty_fetch_cost }
 import ./outline { NodeId, Outline, Shape }
 import ./plan { Slot, SlotId }
-
-pub const empty_fetch_cost = `{"op":"move","from":,"path":},`.size
 
 // A removed slot is moved, and the others are copied. An old node is inside the slot `holder`, or
 // is all of it. An earlier slot has a value that the patch has already written.
