@@ -4,11 +4,12 @@
 
 import ../core/patch { Patch }
 import ../core/value { Value }
-import ./costs { empty_fetch_cost, remove_cost, replace_cost, savings_by_copying, staged_cost }
+import ./costs { empty_fetch_cost, remove_cost, replace_cost, savings_by_copying }
+import ./learning
 import ./outline { Outline }
-import ./plan { Lessons, Plan, Slot, SlotId }
+import ./plan { Lessons, Plan }
 import ./relocating
-import ./script { Script }
+import ./script
 
 // Most documents settle in two or three rounds. But replacing one subtree can spoil a move into the
 // next, and so on down a chain, with a round for each. So after this many, a move or a copy has to
@@ -86,13 +87,12 @@ fn settle(outline: Outline, take lessons: Lessons, with_tests: Bool) -> (Patch, 
     round += 1
     draft = Plan.new(outline, lessons, with_tests)
     written = script.write(outline, draft, room)
-    var costs = copy written.costs
-    has_learned = learn(edit lessons, outline, savings, draft, written, edit costs)
+    findings = learning.learn(edit lessons, outline, savings, draft, written, written.costs)
     if is_plain and round == 1 {
-      proposed = relocating.propose(outline, draft, written, lessons, costs)
+      proposed = relocating.propose(outline, draft, written, lessons, findings.costs)
     }
 
-    if not has_learned {
+    if not findings.has_learned {
       if written.room < 0 {
         panic("an accepted plan is no longer than replacing the document")
       }
@@ -106,7 +106,7 @@ fn settle(outline: Outline, take lessons: Lessons, with_tests: Bool) -> (Patch, 
       lessons.margin = max(first_margin, 2 * lessons.margin)
       savings = savings_by_copying(outline, lessons.margin)
       costs = costs_if_spoiled(outline, draft, written.costs, lessons.margin)
-      _ = learn(edit lessons, outline, savings, draft, written, edit costs)
+      _ = learning.learn(edit lessons, outline, savings, draft, written, costs)
 
       // Dropping a relocation lets those inside it be tried, which could take a round for each
       // level.
@@ -131,86 +131,4 @@ fn costs_if_spoiled(
   }
 
   costs
-}
-
-// Rules out each choice that's longer than its alternative, and returns true if there was one. Each
-// slot's cost becomes what it should take from now on, with all that's inside it.
-fn learn(
-  edit lessons: Lessons,
-  outline: Outline,
-  savings: [Int],
-  draft: Plan,
-  written: Script,
-  edit costs: [Int],
-) -> Bool {
-  // For each slot, how much shorter replacing it gets by relocating its parts, as the draft does.
-  var relocated_savings = Map<SlotId, Int>(), has_learned = false
-  for id in reverse draft.order {
-    slot = draft.slots[id]
-    var is_unmeasured = false
-
-    // The next plan may need no shelf, so only one that's otherwise accepted is charged for it.
-    if id == 0 and not has_learned { costs[id] += written.shelf_cost }
-    if slot.fate is :edited {
-      var cost = replace_cost(outline, slot.old_id(), slot.new_id(), draft.with_tests)
-      if written.written_costs.get(id) is some(resent) { cost = min(cost, resent) }
-      may_copy = not (draft.with_tests or slot.is_pinned)
-      copied_saving = if may_copy { savings[slot.new_id() - outline.new_root] } else { 0 }
-      cost -= max(copied_saving, relocated_savings.get(id) else 0)
-      if cost < costs[id] {
-        costs[id] = cost
-        _ = lessons.not_edited.add((slot.old_id(), slot.new_id()))
-        has_learned = true
-
-        // The same edits would be too long after a move.
-        if lessons.relocations.get(slot.new_id()) is some(relocation)
-            and slot.starts_as(outline, relocation.old_id) {
-          _ = lessons.relocations.swap_remove(slot.new_id())
-        }
-
-        is_unmeasured = lessons.relocations.has(slot.new_id())
-      }
-    } else if is_failed_relocation(lessons, slot, costs[id], written.written_costs.get(id)) {
-      costs[id] = written.written_costs.get(id) else costs[id]
-      _ = lessons.relocations.swap_remove(slot.new_id())
-      has_learned = true
-      is_unmeasured = true
-    } else if slot.fate is :fetched(_) and written.written_costs[id] < costs[id] {
-      costs[id] = written.written_costs[id]
-      _ = lessons.not_fetched.add(slot.new_id())
-      has_learned = true
-    }
-
-    if slot.parent is some(parent) and parent != 0 {
-      saving = if slot.original is some(original) {
-        outline.nodes[slot.new_id()].size
-          - costs[id]
-          - staged_cost(outline, original, slot.new_id())
-      } else {
-        relocated_savings.get(id) else 0
-      }
-
-      if saving > 0 { relocated_savings.get_or_insert(parent, 0) += saving }
-    }
-
-    // The next round may relocate this value or its parts. While rounds are free, that's waited for
-    // before its cost can count against what's around it.
-    if is_unmeasured and lessons.margin == 0 { costs[id] = 0 }
-    if slot.parent is some(parent) { costs[parent] += costs[id] }
-  }
-
-  has_learned
-}
-
-// Returns true if a relocation is no shorter than its rival, or kept a slot from being edited and
-// then found no source.
-fn is_failed_relocation(lessons: Lessons, slot: Slot, cost: Int, written_cost: Int?) -> Bool {
-  relocation = lessons.relocations.get(slot.after else return false) else return false
-  if slot.original is not none and written_cost is some(whole) {
-    return whole - cost <= max(relocation.rival_saving, 0)
-  }
-
-  slot.fate is :written
-    and slot.before is some(old_id)
-    and lessons.relocates_over(old_id, slot.new_id())
 }
