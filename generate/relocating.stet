@@ -5,25 +5,20 @@ import ./costs { replace_cost }
 import ./likeness
 import ./outline { NodeId, Outline }
 import ./plan { Lessons, Plan, Relocation, Slot }
+import ./rounds { Attempt }
 import ./script { Script }
 import ./sources
 
 // Returns the lessons for another try at the patch, or none if there's nothing to relocate.
 //
-// `draft` is the first plan, which edits all that it can. `lessons` are what it taught, and `costs`
-// are what each slot takes after those, with all that's inside it.
-pub fn propose(
-  outline: Outline,
-  draft: Plan,
-  written: Script,
-  lessons: Lessons,
-  costs: [Int],
-) -> Lessons? {
+// The `first` plan edits all that it can, and `lessons` are what it taught.
+pub fn propose(outline: Outline, first: Attempt, lessons: Lessons) -> Lessons? {
+  draft = first.draft
   alike = likeness.find(outline, changed_nodes(outline, draft))
   if alike.is_empty() { return none }
   holders = sources.find_holders(outline, draft.slots)
   (depths, heights) = depths_and_heights(outline)
-  savings = rival_savings(outline, draft, written, costs)
+  savings = rival_savings(outline, draft, first.written, first.findings.costs)
 
   var next = Lessons {}, has_relocation = List.filled(draft.slots.size, false)
   for id in reverse draft.order {
