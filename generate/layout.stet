@@ -1,12 +1,18 @@
-// Follows where each slot is while a patch is written, since every insertion and removal shifts the
-// indexes after it.
+// Follows what each slot holds while a patch is written, and where it is, since every insertion and
+// removal shifts the indexes after it.
 
 import ../core/paths { Path }
 import ./outline { Outline }
-import ./plan { Plan, SlotId }
+import ./plan { Plan, Slot, SlotId }
 
-// Where a slot is now. The places of all containers are numbered together, each in one run.
+// How far the patch has got with a slot. A placeholder is a reserved member's null. A relocated
+// value counts as new once it has arrived, though its edits are still to come.
+pub type Content = nothing | old_value | placeholder | new_value
+
+// What a slot holds now, and where it is. The places of all containers are numbered together, each
+// in one run.
 data Spot {
+  content: Content = :nothing,
   parent: SlotId?,
   name: Text = "",
   is_list: Bool = false,
@@ -20,8 +26,7 @@ data Spot {
 pub type Layout { spots: List<Spot>, counts: List<Int>, next_spare: Size, adds_last: Bool }
 
 // Returns the layout of the old document, with `spares` empty places at the end of its top level.
-// The parts of a written value start out filled too, since they arrive with it. The last
-// `shelf_size` places are for the items of a shelf.
+// The last `shelf_size` places are for the items of a shelf.
 pub fn Layout.new(outline: Outline, plan: Plan, spares: Size, shelf_size: Size) -> Layout {
   place_count = plan.slots.sum(slot => slot.place_count) + spares + shelf_size
   var layout = Layout {
@@ -51,11 +56,18 @@ pub fn Layout.new(outline: Outline, plan: Plan, spares: Size, shelf_size: Size) 
       end_place,
     })
 
-    if slot.before is not none or slot.fate is :included { layout.fill(id) }
+    layout.set_content(id, first_content(slot))
     first_place = end_place
   }
 
   layout
+}
+
+// The parts of a written value start out filled, since they arrive with it.
+fn first_content(slot: Slot) -> Content {
+  if slot.before is not none { return :old_value }
+  if slot.is_reserved { return :placeholder }
+  if slot.fate is :included { :new_value } else { :nothing }
 }
 
 // Returns a new, empty slot in the next spare place.
@@ -79,14 +91,34 @@ pub fn Layout.add_shelved(edit self, shelf: SlotId, place: Size) -> SlotId {
   @spots.size - 1
 }
 
-pub fn Layout.fill(edit self, id: SlotId) { @add_count(id, 1) }
+pub fn Layout.content(self, id: SlotId) -> Content { @spots[id].content }
 
-pub fn Layout.vacate(edit self, id: SlotId) { @add_count(id, -1) }
+pub fn Layout.fill(edit self, id: SlotId) { @set_content(id, :new_value) }
 
-// Moves an empty slot to another of its container's places.
-pub fn Layout.shift(edit self, id: SlotId, place: Size) {
-  @spots[id].place = @container(id).first_place + place
+pub fn Layout.vacate(edit self, id: SlotId) { @set_content(id, :nothing) }
+
+fn Layout.set_content(edit self, id: SlotId, content: Content) {
+  was_vacant = replace(edit @spots[id].content, content) is :nothing
+  if was_vacant != (content is :nothing) {
+    @add_count(id, if was_vacant { 1 } else { -1 })
+  }
 }
+
+// Takes a slot, with whatever it holds, to another of its container's places.
+pub fn Layout.shift(edit self, id: SlotId, place: Size) {
+  content = @content(id)
+  @vacate(id)
+  @spots[id].place = @container(id).first_place + place
+  @set_content(id, content)
+}
+
+// Returns true if a value that arrives at the slot has no other to replace.
+pub fn Layout.is_vacant(self, id: SlotId) -> Bool { @content(id) is :nothing }
+
+pub fn Layout.has_arrived(self, id: SlotId) -> Bool { @content(id) is :new_value }
+
+// Returns true if a move or a copy to the slot lands on what it holds, and not in front of that.
+pub fn Layout.is_overwritten(self, id: SlotId) -> Bool { not @is_vacant(id) and not @is_item(id) }
 
 pub fn Layout.is_item(self, id: SlotId) -> Bool { id != 0 and @container(id).is_list }
 

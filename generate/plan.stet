@@ -12,6 +12,7 @@ pub type Fate =
   | same
   | edited  // A list or an object, whose children have slots of their own.
   | removed
+  | moved_away  // Its old value leaves, but another slot fetches it, so it needs no remove.
   | written  // The patch carries the new value, which overwrites the old one if there is one.
   | included  // A part of a written value.
   | fetched(Source)  // The new value is taken from elsewhere, and overwrites any old one.
@@ -26,7 +27,8 @@ pub type Fate =
 // That's what it fetches, and its children have slots as an edited one's do. For those and all
 // below them, `inside` is the nearest relocated slot.
 //
-// A pinned item isn't fetched. That would shift its list, which takes too long for all of them.
+// A pinned item isn't fetched. A reserved member arrives as null with the rest of its object, for
+// a copy to overwrite. Both keep a patch quick, as shifts.stet decides.
 pub data Slot {
   parent: SlotId?,
   before: NodeId?,
@@ -35,6 +37,7 @@ pub data Slot {
   original: NodeId? = none,
   inside: SlotId? = none,
   is_pinned: Bool = false,
+  is_reserved: Bool = false,
   old_place: Size = 0,
   new_place: Size = 0,
   first_child: SlotId = 0,
@@ -49,6 +52,8 @@ pub fn Slot.new_id(self) -> NodeId { @after else panic("the slot has a new value
 pub fn Slot.is_displaced(self) -> Bool { @old_place != @new_place }
 
 fn Slot.is_changed(self) -> Bool { @before is not none and @fate is :edited | :written }
+
+fn Slot.is_copied(self) -> Bool { @fate is :fetched(:old_node(_, _) | :earlier_slot(_)) }
 
 // Returns true if the slot's old value doesn't survive there.
 pub fn Slot.loses_old_value(self) -> Bool { @before is not none and @fate is not :same | :edited }
@@ -104,7 +109,20 @@ pub fn Plan.new(outline: Outline, lessons: Lessons, with_tests: Bool) -> Plan {
     }
   }
 
+  for id in 0..plan.slots.size { plan.reserve_members(outline, id) }
   plan
+}
+
+// Returns true if the slot is a part of a written value.
+pub fn Plan.is_part(self, id: SlotId) -> Bool {
+  @slots[id].parent is some(parent) and @slots[parent].fate is :written | :included
+}
+
+// Returns the written slot that this one is a part of, or else the slot itself.
+pub fn Plan.outermost_written(self, id: SlotId) -> SlotId {
+  var at = id
+  while @is_part(at) and @slots[at].parent is some(parent) { at = parent }
+  at
 }
 
 // Fetches a new value if it can. Otherwise gives its children slots, so that they may be fetched.
@@ -121,7 +139,7 @@ fn Plan.choose_arrival(
   if may_fetch
       and not lessons.not_fetched.has(new_id)
       and sources.claim_one(outline, @slots, id) is some(source) {
-    @slots[id].fate = :fetched(source)
+    @fetch(id, source)
     return
   }
 
@@ -130,7 +148,7 @@ fn Plan.choose_arrival(
       and lessons.relocations.get(new_id) is some(relocation)
       and sources.claim_old(outline, @slots, id, outline.nodes[relocation.old_id].shape)
         is some(source) {
-    @slots[id].fate = :fetched(source)
+    @fetch(id, source)
     @slots[id].original = relocation.old_id
     first_edit = @slots.size
     @add_edits(outline, lessons, id)
@@ -162,14 +180,30 @@ fn Plan.choose_arrival(
   if node.value is :list(_) { @pin_parts(outline, lessons, id) }
 }
 
+fn Plan.fetch(edit self, id: SlotId, source: Source) {
+  @slots[id].fate = :fetched(source)
+  if source is :removed_slot(vacated) { @slots[vacated].fate = :moved_away }
+}
+
+// Reserves the members that are copied into a written object, if inserting them would be slow.
+fn Plan.reserve_members(edit self, outline: Outline, id: SlotId) {
+  if @slots[id].fate is not :written | :included { return }
+  (first, count) = (@slots[id].first_child, @slots[id].child_count)
+  if not shifts.reserves_members(count, count) { return }  // It's quick even if all are copied.
+  if outline.nodes[@slots[id].new_id()].value is :list(_) { return }
+
+  edit members = @slots[first..first + count]
+  if not shifts.reserves_members(members.count(slot => slot.is_copied()), count) { return }
+  for edit slot in members { slot.is_reserved = slot.is_copied() }
+}
+
 // Pins the repeats of a list that's written because its edits were too long, if they're to be sent
 // with it.
 fn Plan.pin_parts(edit self, outline: Outline, lessons: Lessons, id: SlotId) {
   list = outline.nodes[@slots[id].new_id()]
   items = outline.children(list)
   if not shifts.may_send_repeats_with_list(items.size) { return }
-  var outer = @slots[id]
-  while outer.fate is :included and outer.parent is some(parent) { outer = @slots[parent] }
+  outer = @slots[@outermost_written(id)]
   if not lessons.not_edited.has((outer.before else return, outer.new_id())) { return }
 
   repeats = shifts.short_repeats(items)

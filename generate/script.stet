@@ -37,18 +37,6 @@ type Writer {
   layout: Layout,
   script: Script,
 
-  // The slots that need no visit: those that a move empties, and those that were filled early.
-  settled: Set<SlotId> = Set(),
-
-  // The slots whose old values are inside one that's tested whole.
-  covered: Set<SlotId> = Set(),
-
-  // The displaced slots whose old values have been removed.
-  emptied: Set<SlotId> = Set(),
-
-  // The members that arrive as null with the rest of their object, for a copy to overwrite.
-  reserved: Set<SlotId> = Set(),
-
   // For each slot, how many copies from its old value are still to be made.
   readers: Map<SlotId, Int> = Map(),
 
@@ -80,9 +68,7 @@ fn write_copies(outline: Outline, plan: Plan, room: Int, shelved: [SlotId]) -> W
   layout = Layout.new(outline, plan, spares, shelved.size)
   var writer = Writer { outline, plan, layout, script }
   for slot in plan.slots {
-    if slot.fate is :fetched(:removed_slot(source)) { _ = writer.settled.add(source) }
     if slot.fate is :fetched(:old_node(_, holder)) { writer.readers.increment(holder) }
-    if slot.fate is :written | :included { writer.reserve_members(slot) }
   }
 
   if plan.with_tests { writer.test_displaced_items() }
@@ -108,41 +94,37 @@ fn Writer.emit(edit self, payer: SlotId?, take operation: Operation) {
   if @script.room >= 0 { @script.operations.push(operation) }
 }
 
-// If copying members into a written object would be slow, it arrives with a null for each of them.
-fn Writer.reserve_members(edit self, slot: Slot) {
-  if not shifts.reserves_members(slot.child_count, slot.child_count) { return }  // Even if all are.
-  if @outline.nodes[slot.new_id()].value is :list(_) { return }
-
-  copies = List
-    .filled_by(slot.child_count, at => slot.first_child + at)
-    .filter(id => @plan.slots[id].fate is :fetched(:old_node(_, _) | :earlier_slot(_)))
-
-  if not shifts.reserves_members(copies.size, slot.child_count) { return }
-  for id in copies {
-    _ = @reserved.add(id)
-    @layout.fill(id)
-  }
-}
-
 // Tests each item that's kept but moved, before anything inside it changes. A member that only
 // changes position needs no test, since it keeps its path. A relocated value is tested at its
 // source.
 fn Writer.test_displaced_items(edit self) {
   for id in @plan.order {
-    slot = @plan.slots[id]
-    if slot.inside is not none or (slot.parent is some(parent) and @covered.has(parent)) {
-      _ = @covered.add(id)
-    } else if slot.is_displaced() and @layout.is_item(id) and not slot.loses_old_value() {
-      @test_old_value(id, @layout.path(id))
-      _ = @covered.add(id)
-    }
+    if @is_displaced_item(id) and not @is_covered(id) { @test_old_value(id, @layout.path(id)) }
   }
+}
+
+fn Writer.is_displaced_item(self, id: SlotId) -> Bool {
+  slot = @plan.slots[id]
+  slot.is_displaced() and not slot.loses_old_value() and @layout.is_item(id)
+}
+
+// Returns true if the slot's old value is inside one that's tested whole, which a relocated value
+// and a displaced item are.
+fn Writer.is_covered(self, id: SlotId) -> Bool {
+  if @plan.slots[id].inside is not none { return true }
+  var at = id
+  while @plan.slots[at].parent is some(parent) {
+    if @is_displaced_item(parent) { return true }
+    at = parent
+  }
+
+  false
 }
 
 // Tests that the slot's old value is at `path`, if the patch has tests.
 fn Writer.test_old_value(edit self, id: SlotId, path: [Text], payer: SlotId? = none) {
   if not @plan.with_tests { return }
-  held: Value = if @reserved.has(id) {
+  held: Value = if @layout.content(id) is :placeholder {
     :null
   } else {
     @outline.nodes[@plan.slots[id].old_id()].value
@@ -153,10 +135,11 @@ fn Writer.test_old_value(edit self, id: SlotId, path: [Text], payer: SlotId? = n
 
 fn Writer.visit(edit self, id: SlotId) {
   @make_way(id)
-  if @plan.slots[id].is_displaced() and not @emptied.has(id) { @displace(id) }
-  if @settled.has(id) { return }
-  match @plan.slots[id].fate {
-    :same | :edited | :included => {}
+  slot = @plan.slots[id]
+  if slot.is_displaced() and not slot.loses_old_value() { @displace(id) }
+  if @layout.has_arrived(id) { return }
+  match slot.fate {
+    :same | :edited | :included | :moved_away => {}
     :removed => @remove(id, payer: id)
     :written => @write_value(id)
     :fetched(:removed_slot(source)) => @move_from(source, id)
@@ -169,25 +152,21 @@ fn Writer.visit(edit self, id: SlotId) {
 // as when two values trade places, it's staged at the end of the document and moved from there.
 fn Writer.copy_old(edit self, id: SlotId) {
   // A part of a written value has nowhere to go until that value is there.
-  outer = @outermost_written(id)
-  if not @settled.has(outer) and @can_fill_early(outer) {
+  outer = @plan.outermost_written(id)
+  if not @layout.has_arrived(outer) and @can_fill_early(outer) {
     @make_way(outer)
-    if outer != id {
-      @write_value(outer)
-      _ = @settled.add(outer)
-    }
+    if outer != id { @write_value(outer) }
   }
 
   source = @read_old(id)
   is_ready = if outer == id {
     @can_fill_early(id) and not @must_make_way(id)
   } else {
-    @settled.has(outer)
+    @layout.has_arrived(outer)
   }
 
   if is_ready {
     @copy_from(source, id)
-    _ = @settled.add(id)
     return
   }
 
@@ -225,22 +204,13 @@ fn Writer.remove_shelf(edit self) {
   @emit(none, :remove(path))
 }
 
-// Returns true if the slot is a part of a written value.
-fn Writer.is_part(self, id: SlotId) -> Bool {
-  @plan.slots[id].parent is some(parent) and @plan.slots[parent].fate is :written | :included
-}
-
-// Returns the written slot that this one is a part of, or else the slot itself.
-fn Writer.outermost_written(self, id: SlotId) -> SlotId {
-  var at = id
-  while @is_part(at) and @plan.slots[at].parent is some(parent) { at = parent }
-  at
-}
-
 // Returns false if the slot is inside a value that hasn't arrived, or one that's still to be copied
 // from.
 fn Writer.can_fill_early(self, id: SlotId) -> Bool {
-  if @plan.slots[id].inside is some(relocated) and not @settled.has(relocated) { return false }
+  if @plan.slots[id].inside is some(relocated) and not @layout.has_arrived(relocated) {
+    return false
+  }
+
   var at = id
   while (@readers.get(at) else 0) == 0 { at = @plan.slots[at].parent else return true }
   false
@@ -263,7 +233,8 @@ fn Writer.spare_name(edit self) -> Text {
 
 // A displaced value isn't moved just to be overwritten. It's removed, and the new one is added.
 fn Writer.must_make_way(self, id: SlotId) -> Bool {
-  @plan.slots[id].is_displaced() and @plan.slots[id].loses_old_value() and not @emptied.has(id)
+  slot = @plan.slots[id]
+  slot.is_displaced() and slot.loses_old_value() and @layout.content(id) is :old_value
 }
 
 fn Writer.make_way(edit self, id: SlotId) {
@@ -277,21 +248,13 @@ fn Writer.make_way(edit self, id: SlotId) {
   @emit(container, :remove(path))
   @layout.vacate(id)
   @layout.shift(id, slot.new_place)
-  _ = @emptied.add(id)
-}
-
-// Returns true if a value that arrives at the slot has no old one to replace.
-fn Writer.is_vacant(self, id: SlotId) -> Bool {
-  (@plan.slots[id].before is none and not @reserved.has(id)) or @emptied.has(id)
 }
 
 // The container pays for this, so it's taken off the cost of sending the value instead.
 fn Writer.displace(edit self, id: SlotId) {
   slot = @plan.slots[id]
   source = @layout.path(id)
-  @layout.vacate(id)
   @layout.shift(id, slot.new_place)
-  @layout.fill(id)
   container = slot.parent else panic("only a child is displaced")
   path = @layout.path(id)
   operation: Operation = :move(source, path, @position(id))
@@ -314,12 +277,16 @@ fn Writer.write_value(edit self, id: SlotId) {
   operation = @writing(id, @included_value(id))
   if operation is :replace(path, _) { @test_old_value(id, path) }
   @emit(id, operation)
-  if @is_vacant(id) { @layout.fill(id) }
+  @layout.fill(id)
 }
 
 fn Writer.writing(self, id: SlotId, take written: Value) -> Operation {
   path = @layout.path(id)
-  if @is_vacant(id) { :add(path, written, @stated_position(id)) } else { :replace(path, written) }
+  if @layout.is_vacant(id) {
+    :add(path, written, @stated_position(id))
+  } else {
+    :replace(path, written)
+  }
 }
 
 // Returns the slot's new value, without the parts that will be fetched into it. A reserved one is
@@ -332,7 +299,7 @@ fn Writer.included_value(self, id: SlotId) -> Value {
   var names = List<Text>(), values = List<Value>()
   for child in slot.first_child..slot.first_child + slot.child_count {
     is_included = @plan.slots[child].fate is :included
-    if not (is_included or @reserved.has(child)) { continue }
+    if not (is_included or @plan.slots[child].is_reserved) { continue }
     if whole is :object(_) { names.push(@outline.nodes[@plan.slots[child].new_id()].name) }
 
     // allow(may-not-terminate): each call goes one level further into the new document.
@@ -351,7 +318,7 @@ fn Writer.move_from(edit self, source: SlotId, id: SlotId) {
 
   // Without the move, a removed source would need an operation of its own. A part of a written
   // value gets no credit for that, or the moves into the value could add up to more than all of it.
-  saves_removal = not @staged.has(id) and not @is_part(id)
+  saves_removal = not @staged.has(id) and not @plan.is_part(id)
   removal_cost = if saves_removal { cost_of(:remove(source_path)) } else { 0 }
   @script.written_costs[id] = @written_cost(id) + removal_cost
 
@@ -370,14 +337,15 @@ fn Writer.move_from(edit self, source: SlotId, id: SlotId) {
   // overwrite. A tested patch removes that value first, unless that's needless and shifts a wide
   // object.
   is_direct = @is_in_wide_container(id) and guarding.are_apart(source_path, destination)
-  is_cleared = @plan.with_tests and @is_overwritten(id) and not is_direct
+  is_cleared = @plan.with_tests and @layout.is_overwritten(id) and not is_direct
   if is_cleared { @remove(id, payer: id) }
-  if not (@staged.has(id) or @covered.has(source)) { @test_old_value(source, source_path) }
-  if @is_overwritten(id) and is_direct { @test_old_value(id, destination) }
+  if @plan.with_tests and not (@staged.has(id) or @is_covered(source)) {
+    @test_old_value(source, source_path)
+  }
+
+  if @layout.is_overwritten(id) and is_direct { @test_old_value(id, destination) }
   @layout.vacate(source)
-  position = if is_cleared { @new_position(id) } else { @stated_position(id) }
-  @fetch(id, :move(source_path, destination, position))
-  if is_cleared { @layout.fill(id) }
+  @fetch(id, :move(source_path, destination, @stated_position(id)))
 }
 
 fn Writer.is_in_wide_container(self, id: SlotId) -> Bool {
@@ -392,32 +360,27 @@ fn Writer.copy_from(edit self, take source: List<Text>, id: SlotId) {
 
 fn Writer.copy_to(edit self, take source: List<Text>, id: SlotId) {
   path = @layout.path(id)
-  if @is_overwritten(id) { @test_old_value(id, path) }
+  if @layout.is_overwritten(id) { @test_old_value(id, path) }
   @fetch(id, :copy(source, path, @stated_position(id)))
 }
 
 fn Writer.fetch(edit self, id: SlotId, take operation: Operation) {
   @emit(id, operation)
-  if @is_vacant(id) {
-    @layout.fill(id)
-  } else if @layout.is_item(id) {
+  if @layout.is_item(id) and not @layout.is_vacant(id) {
     // In a list, the value was inserted in front of the one that it replaces.
     replaced = @layout.next_item_path(id)
     @test_old_value(id, replaced)
     @emit(id, :remove(replaced))
   }
-}
 
-// Returns true if a move or a copy to the slot lands on its old value, and not in front of it.
-fn Writer.is_overwritten(self, id: SlotId) -> Bool {
-  not @is_vacant(id) and not @layout.is_item(id)
+  @layout.fill(id)
 }
 
 // Returns the bytes that it would take to send the slot's new value, where it's now fetched.
 fn Writer.written_cost(self, id: SlotId) -> Int {
   node = @outline.nodes[@plan.slots[id].new_id()]
-  if @reserved.has(id) { return node.size - "null".size }
-  if @is_part(id) { return node.name.size + node.size }
+  if @plan.slots[id].is_reserved { return node.size - "null".size }
+  if @plan.is_part(id) { return node.name.size + node.size }
   writing = @writing(id, :null)
   cost_with(writing, node) + if writing is :replace(path, _) { @test_cost(id, path) } else { 0 }
 }
@@ -429,7 +392,7 @@ fn Writer.test_cost(self, id: SlotId, path: [Text]) -> Int {
 }
 
 fn Writer.stated_position(self, id: SlotId) -> Size? {
-  if @is_overwritten(id) { none } else { @new_position(id) }
+  if @layout.is_overwritten(id) { none } else { @new_position(id) }
 }
 
 // A new member goes last unless its position is given. A tested patch always gives it, because no
