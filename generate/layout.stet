@@ -122,15 +122,26 @@ pub fn Layout.is_overwritten(self, id: SlotId) -> Bool { not @is_vacant(id) and 
 
 pub fn Layout.is_item(self, id: SlotId) -> Bool { id != 0 and @container(id).is_list }
 
-pub fn Layout.path(self, id: SlotId) -> Path {
+// Returns the slot's path, as it is or else as it will be once the slot `without` is emptied.
+pub fn Layout.path(self, id: SlotId, without: SlotId? = none) -> Path {
   var path = List<Text>(), at = id
   while @spots[at].parent is some(parent) {
-    path.push(if @is_item(at) { "{@index(at)}" } else { @spots[at].name })
+    if @is_item(at) {
+      moves_up = without is some(gone) and @is_earlier_sibling(gone, at)
+      path.push("{@index(at) - if moves_up { 1 } else { 0 }}")
+    } else {
+      path.push(@spots[at].name)
+    }
+
     at = parent
   }
 
   path.reverse()
   path
+}
+
+fn Layout.is_earlier_sibling(self, id: SlotId, other: SlotId) -> Bool {
+  @spots[id].parent == @spots[other].parent and @spots[id].place < @spots[other].place
 }
 
 pub fn Layout.next_item_path(self, id: SlotId) -> Path {

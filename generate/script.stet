@@ -9,7 +9,7 @@
 
 import ../core/guarding
 import ../core/patch { Operation }
-import ../core/paths
+import ../core/paths { Path }
 import ../core/value { Value }
 import ./costs { cost_of, cost_with }
 import ./layout { Layout }
@@ -313,6 +313,12 @@ fn Writer.included_value(self, id: SlotId) -> Value {
   }
 }
 
+// How a value gets from the slot that it leaves to the one that fetches it.
+type MoveKind =
+  | plain
+  | after_removal  // The member that it would overwrite is removed first.
+  | by_copy        // It's copied, and then removed.
+
 fn Writer.move_from(edit self, source: SlotId, id: SlotId) {
   source_path = @layout.path(source)
 
@@ -323,34 +329,46 @@ fn Writer.move_from(edit self, source: SlotId, id: SlotId) {
   @script.written_costs[id] = @written_cost(id) + removal_cost
 
   // A move's destination is found after its source has been taken out.
-  @layout.vacate(source)
-  destination = @layout.path(id)
-  @layout.fill(source)
-  if paths.is_inside(destination, source_path) {
-    // The destination has shifted to the source's index, and the RFC forbids such a move.
-    @copy_to(source_path, id)
-    @remove(source, payer: id)
-    return
+  path = @layout.path(id, without: source)
+  match @move_kind(source_path, path, id) {
+    :plain => @emit_move(source, source_path, id, path)
+    :after_removal => {
+      @remove(id, payer: id)
+      @emit_move(source, source_path, id, path)
+    }
+    :by_copy => {
+      @copy_to(source_path, id)
+      @remove(source, payer: id)
+    }
   }
+}
 
-  // Taking the source out may shift the destination, so a test can't always say what a move would
-  // overwrite. A tested patch removes that value first, unless that's needless and shifts a wide
-  // object.
-  is_direct = @is_in_wide_container(id) and guarding.are_apart(source_path, destination)
-  is_cleared = @plan.with_tests and @layout.is_overwritten(id) and not is_direct
-  if is_cleared { @remove(id, payer: id) }
+fn Writer.move_kind(self, source: [Text], path: [Text], id: SlotId) -> MoveKind {
+  // If the destination shifts to the source's index, the RFC forbids the move as one into itself.
+  if paths.is_inside(path, source) { return :by_copy }
+  if not (@plan.with_tests and @layout.is_overwritten(id)) { return :plain }
+
+  // Taking the source out may shift the destination, so a test only says what a move would
+  // overwrite if their paths are apart.
+  is_wide = @plan.slots[id].parent is some(parent)
+    and shifts.overwrites_members(@plan.slots[parent].child_count)
+  if is_wide and guarding.are_apart(source, path) { :plain } else { :after_removal }
+}
+
+fn Writer.emit_move(
+  edit self,
+  source: SlotId,
+  take source_path: Path,
+  id: SlotId,
+  take path: Path,
+) {
   if @plan.with_tests and not (@staged.has(id) or @is_covered(source)) {
     @test_old_value(source, source_path)
   }
 
-  if @layout.is_overwritten(id) and is_direct { @test_old_value(id, destination) }
+  if @layout.is_overwritten(id) { @test_old_value(id, path) }
   @layout.vacate(source)
-  @fetch(id, :move(source_path, destination, @stated_position(id)))
-}
-
-fn Writer.is_in_wide_container(self, id: SlotId) -> Bool {
-  @plan.slots[id].parent is some(parent)
-    and shifts.overwrites_members(@plan.slots[parent].child_count)
+  @fetch(id, :move(source_path, path, @stated_position(id)))
 }
 
 fn Writer.copy_from(edit self, take source: List<Text>, id: SlotId) {
