@@ -23,7 +23,13 @@ data Spot {
 
 // `counts` is a Fenwick tree of the filled places. With `adds_last`, a member that arrives goes
 // last in its object, wherever its place is.
-pub type Layout { spots: List<Spot>, counts: List<Int>, next_spare: Size, adds_last: Bool }
+pub type Layout {
+  spots: List<Spot>,
+  counts: List<Int>,
+  next_spare: Size,
+  adds_last: Bool,
+  with_tests: Bool,
+}
 
 // Returns the layout of the old document, with `spares` empty places at the end of its top level.
 // The last `shelf_size` places are for the items of a shelf.
@@ -34,6 +40,7 @@ pub fn Layout.new(outline: Outline, plan: Plan, spares: Size, shelf_size: Size) 
     counts: List.filled(place_count + 1, 0),
     next_spare: plan.slots[0].place_count,
     adds_last: outline.ignores_member_order,
+    with_tests: plan.with_tests,
   }
 
   var first_place = 0
@@ -150,15 +157,31 @@ pub fn Layout.next_item_path(self, id: SlotId) -> Path {
   path
 }
 
-// Returns the position at which a member arrives. An item has none, since its path says where it
-// is.
+// Returns the position to give an operation that puts a value in the slot.
+pub fn Layout.stated_position(self, id: SlotId) -> Size? {
+  if @is_overwritten(id) { none } else { @new_position(id) }
+}
+
+// A new member goes last unless its position is given. A tested patch always gives it, because no
+// test can say that a member is absent, and a position refuses to overwrite one.
+pub fn Layout.new_position(self, id: SlotId) -> Size? {
+  if @is_last(id) and not @with_tests { none } else { @position(id) }
+}
+
+// Returns the position at which a member arrives. An item needs none, since its path says where it
+// is, but in a tested patch it has one. A list ignores that, and if the receiver has an object
+// there, it keeps the item from overwriting the member that's named by its index.
 pub fn Layout.position(self, id: SlotId) -> Size? {
-  if id == 0 or @is_item(id) { return none }
+  if id == 0 { return none }
+  if @is_item(id) {
+    return if @with_tests { 0 } else { none }
+  }
+
   if not @adds_last { return @index(id) }
   @filled_before(@container(id).end_place) - @filled_before(@container(id).first_place)
 }
 
-pub fn Layout.is_last(self, id: SlotId) -> Bool {
+fn Layout.is_last(self, id: SlotId) -> Bool {
   if @adds_last and not @is_item(id) { return true }
   @filled_before(@container(id).end_place) == @filled_before(@spots[id].place + 1)
 }

@@ -1,5 +1,6 @@
 // Decides what happens to each part of the document, without yet writing any operations.
 
+import ../core/value { Value }
 import ./alignment { Row }
 import ./costs { empty_fetch_cost }
 import ./outline { NodeId, Outline }
@@ -49,7 +50,13 @@ pub fn Slot.old_id(self) -> NodeId { @before else panic("the slot has an old val
 
 pub fn Slot.new_id(self) -> NodeId { @after else panic("the slot has a new value") }
 
+pub fn Slot.container(self) -> SlotId { @parent else panic("the slot is a child") }
+
 pub fn Slot.is_displaced(self) -> Bool { @old_place != @new_place }
+
+pub fn Slot.is_kept_but_displaced(self) -> Bool { @is_displaced() and not @loses_old_value() }
+
+pub fn Slot.is_moved(self) -> Bool { @fate is :fetched(:removed_slot(_)) }
 
 fn Slot.is_changed(self) -> Bool { @before is not none and @fate is :edited | :written }
 
@@ -123,6 +130,30 @@ pub fn Plan.outermost_written(self, id: SlotId) -> SlotId {
   var at = id
   while @is_part(at) and @slots[at].parent is some(parent) { at = parent }
   at
+}
+
+// Returns a written slot's new value, without the parts that will be fetched into it. A reserved
+// one is null.
+pub fn Plan.carried_value(self, outline: Outline, id: SlotId) -> Value {
+  slot = @slots[id]
+  whole = outline.nodes[slot.new_id()].value
+  if slot.child_count == 0 { return whole }
+
+  var names = List<Text>(), values = List<Value>()
+  for child in slot.first_child..slot.first_child + slot.child_count {
+    is_included = @slots[child].fate is :included
+    if not (is_included or @slots[child].is_reserved) { continue }
+    if whole is :object(_) { names.push(outline.nodes[@slots[child].new_id()].name) }
+
+    // allow(may-not-terminate): each call goes one level further into the new document.
+    values.push(if is_included { @carried_value(outline, child) } else { :null })
+  }
+
+  if whole is :list(_) {
+    :list(values)
+  } else {
+    Value.of_members(names, values) else panic("an object's names are distinct")
+  }
 }
 
 // Fetches a new value if it can. Otherwise gives its children slots, so that they may be fetched.

@@ -7,6 +7,7 @@ import ./learning { Findings }
 import ./outline { Outline }
 import ./plan { Lessons, Plan }
 import ./script { Script }
+import ./writing
 
 // Most documents settle in two or three rounds. But replacing one subtree can spoil a move into the
 // next, and so on down a chain, with a round for each. So after this many, a move or a copy has to
@@ -46,7 +47,7 @@ pub fn Rounds.try_plan(edit self) -> Attempt {
   @count += 1
   draft = Plan.new(@outline, @lessons, @with_tests)
   room = replace_cost(@outline, 0, @outline.new_root, @with_tests)
-  written = script.write(@outline, draft, room)
+  written = writing.write(@outline, draft, room)
   findings = learning.learn(edit @lessons, @outline, @copy_savings, draft, written, written.costs)
   Attempt { draft, written, findings }
 }
