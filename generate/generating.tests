@@ -207,7 +207,7 @@ test "a value that's moved and edited is tested whole just once" {
     == `test /a {"x":[#a,#b,#c,1]}; move /a /b @0; move /b/x /b/y @0; test /b/y/3 1; replace /b/y/3 2`
 }
 
-test "a tested patch never overwrites by a move or an insertion" {
+test "a tested patch inserts into a list, and removes a narrow object's member before a move there" {
   expect tested_changes(`[#a]`, `[1,#a]`) == "add /0 1 @0"
   expect tested_changes(`{"a":#a,"z":#z,"b":1}`, `{"z":#z,"b":#a}`)
     == "test /b 1; remove /b; test /a #a; move /a /b @1"

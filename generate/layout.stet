@@ -11,11 +11,11 @@ pub type Content = nothing | old_value | placeholder | new_value
 
 // What a slot holds now, and where it is. The places of all containers are numbered together, each
 // in one run.
-data Spot {
-  content: Content = :nothing,
+data SlotState {
   parent: SlotId?,
   name: Text = "",
   is_list: Bool = false,
+  content: Content = :nothing,
   place: Size,
   first_place: Size = 0,
   end_place: Size = 0,
@@ -24,7 +24,7 @@ data Spot {
 // `counts` is a Fenwick tree of the filled places. With `adds_last`, a member that arrives goes
 // last in its object, wherever its place is.
 pub type Layout {
-  spots: List<Spot>,
+  states: List<SlotState>,
   counts: List<Int>,
   next_spare: Size,
   adds_last: Bool,
@@ -36,7 +36,7 @@ pub type Layout {
 pub fn Layout.new(outline: Outline, plan: Plan, spares: Size, shelf_size: Size) -> Layout {
   place_count = plan.slots.sum(slot => slot.place_count) + spares + shelf_size
   var layout = Layout {
-    spots: [],
+    states: [],
     counts: List.filled(place_count + 1, 0),
     next_spare: plan.slots[0].place_count,
     adds_last: outline.ignores_member_order,
@@ -48,13 +48,13 @@ pub fn Layout.new(outline: Outline, plan: Plan, spares: Size, shelf_size: Size) 
     node = outline.nodes[slot.after else slot.old_id()]
     end_place = first_place + slot.place_count + if id == 0 { spares } else { 0 }
     place = if slot.parent is some(parent) {
-      layout.spots[parent].first_place + slot.old_place
+      layout.states[parent].first_place + slot.old_place
     } else {
       0
     }
 
     is_list = node.value is :list(_)
-    layout.spots.push(Spot {
+    layout.states.push(SlotState {
       parent: slot.parent,
       name: node.name,
       is_list,
@@ -79,33 +79,39 @@ fn first_content(slot: Slot) -> Content {
 
 // Returns a new, empty slot in the next spare place.
 pub fn Layout.add_spare(edit self, name: Str) -> SlotId {
-  @spots.push(Spot { parent: 0, name, place: @next_spare })
+  @states.push(SlotState { parent: 0, name, place: @next_spare })
   @next_spare += 1
-  @spots.size - 1
+  @states.size - 1
 }
 
 // Returns a new, empty slot in the next spare place, for a list of up to `size` more spares.
 pub fn Layout.add_shelf(edit self, name: Str, size: Size) -> SlotId {
   shelf = @add_spare(name)
   end_place = @counts.size - 1
-  @spots[shelf] = Spot { ..@spots[shelf], is_list: true, first_place: end_place - size, end_place }
+  @states[shelf] = SlotState {
+    ..@states[shelf],
+    is_list: true,
+    first_place: end_place - size,
+    end_place,
+  }
+
   shelf
 }
 
 // Returns a new, empty slot in one of a shelf's places.
 pub fn Layout.add_shelved(edit self, shelf: SlotId, place: Size) -> SlotId {
-  @spots.push(Spot { parent: shelf, place: @spots[shelf].first_place + place })
-  @spots.size - 1
+  @states.push(SlotState { parent: shelf, place: @states[shelf].first_place + place })
+  @states.size - 1
 }
 
-pub fn Layout.content(self, id: SlotId) -> Content { @spots[id].content }
+pub fn Layout.content(self, id: SlotId) -> Content { @states[id].content }
 
 pub fn Layout.fill(edit self, id: SlotId) { @set_content(id, :new_value) }
 
 pub fn Layout.vacate(edit self, id: SlotId) { @set_content(id, :nothing) }
 
 fn Layout.set_content(edit self, id: SlotId, content: Content) {
-  was_vacant = replace(edit @spots[id].content, content) is :nothing
+  was_vacant = replace(edit @states[id].content, content) is :nothing
   if was_vacant != (content is :nothing) {
     @add_count(id, if was_vacant { 1 } else { -1 })
   }
@@ -115,7 +121,7 @@ fn Layout.set_content(edit self, id: SlotId, content: Content) {
 pub fn Layout.shift(edit self, id: SlotId, place: Size) {
   content = @content(id)
   @vacate(id)
-  @spots[id].place = @container(id).first_place + place
+  @states[id].place = @container(id).first_place + place
   @set_content(id, content)
 }
 
@@ -132,12 +138,12 @@ pub fn Layout.is_item(self, id: SlotId) -> Bool { id != 0 and @container(id).is_
 // Returns the slot's path, as it is or else as it will be once the slot `without` is emptied.
 pub fn Layout.path(self, id: SlotId, without: SlotId? = none) -> Path {
   var path = List<Text>(), at = id
-  while @spots[at].parent is some(parent) {
+  while @states[at].parent is some(parent) {
     if @is_item(at) {
       moves_up = without is some(gone) and @is_earlier_sibling(gone, at)
       path.push("{@index(at) - if moves_up { 1 } else { 0 }}")
     } else {
-      path.push(@spots[at].name)
+      path.push(@states[at].name)
     }
 
     at = parent
@@ -148,7 +154,7 @@ pub fn Layout.path(self, id: SlotId, without: SlotId? = none) -> Path {
 }
 
 fn Layout.is_earlier_sibling(self, id: SlotId, other: SlotId) -> Bool {
-  @spots[id].parent == @spots[other].parent and @spots[id].place < @spots[other].place
+  @states[id].parent == @states[other].parent and @states[id].place < @states[other].place
 }
 
 pub fn Layout.next_item_path(self, id: SlotId) -> Path {
@@ -183,20 +189,20 @@ pub fn Layout.position(self, id: SlotId) -> Size? {
 
 fn Layout.is_last(self, id: SlotId) -> Bool {
   if @adds_last and not @is_item(id) { return true }
-  @filled_before(@container(id).end_place) == @filled_before(@spots[id].place + 1)
+  @filled_before(@container(id).end_place) == @filled_before(@states[id].place + 1)
 }
 
-fn Layout.container(self, id: SlotId) -> read Spot {
-  @spots[@spots[id].parent else panic("the whole document is in no container")]
+fn Layout.container(self, id: SlotId) -> read SlotState {
+  @states[@states[id].parent else panic("the whole document is in no container")]
 }
 
 fn Layout.index(self, id: SlotId) -> Size {
-  @filled_before(@spots[id].place) - @filled_before(@container(id).first_place)
+  @filled_before(@states[id].place) - @filled_before(@container(id).first_place)
 }
 
 fn Layout.add_count(edit self, id: SlotId, amount: Int) {
   if id == 0 { return }  // The whole document has no place.
-  var at = @spots[id].place + 1
+  var at = @states[id].place + 1
   while at < @counts.size {
     @counts[at] += amount
     at += at & -at

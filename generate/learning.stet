@@ -91,7 +91,7 @@ fn Review.cost_without_edits(self, id: SlotId) -> Int {
 fn Review.is_failed_relocation(self, lessons: Lessons, id: SlotId) -> Bool {
   slot = @draft.slots[id]
   relocation = lessons.relocations.get(slot.after else return false) else return false
-  if slot.original is not none and @written.written_costs.get(id) is some(whole) {
+  if slot.relocated_from is not none and @written.written_costs.get(id) is some(whole) {
     return whole - @costs[id] <= max(relocation.rival_saving, 0)
   }
 
@@ -134,7 +134,7 @@ fn Review.pass_up_saving(edit self, id: SlotId) {
   slot = @draft.slots[id]
   parent = slot.parent else return
   if parent == 0 { return }
-  saving = if slot.original is some(old_id) {
+  saving = if slot.relocated_from is some(old_id) {
     @outline.nodes[slot.new_id()].size - @costs[id] - staged_cost(@outline, old_id, slot.new_id())
   } else {
     @relocation_savings.get(id) else 0

@@ -8,7 +8,7 @@ import ./outline { Node, NodeId, Outline, Shape }
 
 // The old containers that have a part, in order, and once for each time that they have it. `rarity`
 // is how many different ones there are.
-data Holders { containers: List<NodeId> = [], rarity: Size = 0, turn: Size = 0 }
+data Occurrences { containers: List<NodeId> = [], rarity: Size = 0, turn: Size = 0 }
 
 // An old container, the rarity of the rarest part that points to it, and the bytes that they share.
 data Match { old_id: NodeId, rarity: Size, shared_bytes: Size }
@@ -16,16 +16,16 @@ data Match { old_id: NodeId, rarity: Size, shared_bytes: Size }
 type Search {
   outline: read Outline,
   is_changed: [Bool],
-  holders: Map<(Str, Shape), Holders>,
+  occurrences: Map<(Str, Shape), Occurrences>,
   matches: Map<NodeId, Match> = Map(),
 }
 
 // Returns the old container for each new one that shares over half of the bytes of both. Only the
 // nodes that `is_changed` marks are looked at.
 pub fn find(outline: Outline, is_changed: [Bool]) -> Map<NodeId, NodeId> {
-  var search = Search { outline, is_changed, holders: find_holders(outline, is_changed) }
+  var search = Search { outline, is_changed, occurrences: find_occurrences(outline, is_changed) }
   var alike = Map<NodeId, NodeId>()
-  if search.holders.is_empty() { return alike }
+  if search.occurrences.is_empty() { return alike }
   for id in reverse outline.new_root..outline.nodes.size {
     node = outline.nodes[id]
     if not is_changed[id] or node.value.children().is_empty() { continue }
@@ -39,7 +39,7 @@ pub fn find(outline: Outline, is_changed: [Bool]) -> Map<NodeId, NodeId> {
   alike
 }
 
-fn find_holders(outline: Outline, is_changed: [Bool]) -> Map<(Str, Shape), Holders> {
+fn find_occurrences(outline: Outline, is_changed: [Bool]) -> Map<(Str, Shape), Occurrences> {
   from outline
 
   var is_wanted = List.filled(outline.shape_count, false)
@@ -47,13 +47,13 @@ fn find_holders(outline: Outline, is_changed: [Bool]) -> Map<(Str, Shape), Holde
     if is_changed[id] { is_wanted[outline.nodes[id].shape] = true }
   }
 
-  var all = Map<(Str, Shape), Holders>()
+  var all = Map<(Str, Shape), Occurrences>()
   for id, part in outline.nodes[..outline.new_root] {
     container = part.parent else continue
     if not (is_changed[id] and is_wanted[part.shape]) { continue }
-    edit holders = all.get_or_insert((part.name, part.shape), Holders {})
-    if holders.containers.last() != container { holders.rarity += 1 }
-    holders.containers.push(container)
+    edit occurrences = all.get_or_insert((part.name, part.shape), Occurrences {})
+    if occurrences.containers.last() != container { occurrences.rarity += 1 }
+    occurrences.containers.push(container)
   }
 
   all
@@ -80,11 +80,11 @@ fn Search.vote(edit self, id: NodeId) -> Match? {
   part = @outline.nodes[id]
   if not @is_changed[id] { return none }
   if @outline.is_in_both[part.shape]
-      and edit @holders.get((part.name, part.shape)) is some(holders) {
-    count = holders.containers.size
-    old_id = holders.containers[count - 1 - holders.turn % count]
-    holders.turn += 1
-    return Match { old_id, rarity: holders.rarity, shared_bytes: part.size }
+      and edit @occurrences.get((part.name, part.shape)) is some(occurrences) {
+    count = occurrences.containers.size
+    old_id = occurrences.containers[count - 1 - occurrences.turn % count]
+    occurrences.turn += 1
+    return Match { old_id, rarity: occurrences.rarity, shared_bytes: part.size }
   }
 
   inner = try @matches.get(id)
@@ -109,6 +109,6 @@ fn Search.shared_bytes(self, container: Node, old_id: NodeId) -> Size {
 
 fn Search.is_held(self, part: Node, old_id: NodeId) -> Bool {
   if not @outline.is_in_both[part.shape] { return false }
-  holders = @holders.get((part.name, part.shape)) else return false
-  holders.containers.get(holders.containers.partition_point(id => id < old_id)) == old_id
+  occurrences = @occurrences.get((part.name, part.shape)) else return false
+  occurrences.containers.get(occurrences.containers.partition_point(id => id < old_id)) == old_id
 }

@@ -18,15 +18,15 @@ pub type Fate =
   | included  // A part of a written value.
   | fetched(Source)  // The new value is taken from elsewhere, and overwrites any old one.
 
-// A spot in the document, and the old and new values that it holds.
+// One part of the document, and the old and new values that it holds.
 //
 // A container has a row of places, which is in order for both its old and its new children. So a
 // child's index, at any point in the patch, is the number of filled places before its own. If
 // member order is ignored, an object's row only says in what order its members are visited.
 //
-// A fetched slot is relocated if it has an `original`, an old value that's only like its new one.
-// That's what it fetches, and its children have slots as an edited one's do. For those and all
-// below them, `inside` is the nearest relocated slot.
+// A fetched slot is relocated if the old value that it fetches, `relocated_from`, is only like its
+// new one. Then its children have slots as an edited one's do. For those and all below them,
+// `inside` is the nearest relocated slot.
 //
 // A pinned item isn't fetched. A reserved member arrives as null with the rest of its object, for
 // a copy to overwrite. Both keep a patch quick, as shifts.stet decides.
@@ -35,7 +35,7 @@ pub data Slot {
   before: NodeId?,
   after: NodeId?,
   fate: Fate,
-  original: NodeId? = none,
+  relocated_from: NodeId? = none,
   inside: SlotId? = none,
   is_pinned: Bool = false,
   is_reserved: Bool = false,
@@ -56,6 +56,7 @@ pub fn Slot.is_displaced(self) -> Bool { @old_place != @new_place }
 
 pub fn Slot.is_kept_but_displaced(self) -> Bool { @is_displaced() and not @loses_old_value() }
 
+// Returns true if the slot's new value is moved out of another slot.
 pub fn Slot.is_moved(self) -> Bool { @fate is :fetched(:removed_slot(_)) }
 
 fn Slot.is_changed(self) -> Bool { @before is not none and @fate is :edited | :written }
@@ -180,7 +181,7 @@ fn Plan.choose_arrival(
       and sources.claim_old(outline, @slots, id, outline.nodes[relocation.old_id].shape)
         is some(source) {
     @fetch(id, source)
-    @slots[id].original = relocation.old_id
+    @slots[id].relocated_from = relocation.old_id
     first_edit = @slots.size
     @add_edits(outline, lessons, id)
     sources.add_removed(outline, @slots, first_edit)
@@ -292,8 +293,8 @@ fn Plan.add_edits(edit self, outline: Outline, lessons: Lessons, top: SlotId) {
 }
 
 fn Plan.add_aligned_children(edit self, outline: Outline, lessons: Lessons, id: SlotId) {
-  old_node = outline.nodes[@slots[id].original else @slots[id].old_id()]
-  inside: SlotId? = if @slots[id].original is none { @slots[id].inside } else { id }
+  old_node = outline.nodes[@slots[id].relocated_from else @slots[id].old_id()]
+  inside: SlotId? = if @slots[id].relocated_from is none { @slots[id].inside } else { id }
   new_node = outline.nodes[@slots[id].new_id()]
   rows = alignment.align(outline, old_node, new_node)
   var vacated_places = Map<Size, Size>()

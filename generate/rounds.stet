@@ -77,7 +77,7 @@ fn Rounds.raise_margin(edit self, draft: Plan, written: Script) {
   _ = learning.learn(edit @lessons, @outline, @copy_savings, draft, written, spoiled)
 
   // Dropping a relocation lets those inside it be tried, which could take a round for each level.
-  in_use = Set.of(draft.slots.filter_map(slot => slot.original.map(_ => slot.new_id())))
+  in_use = Set.of(draft.slots.filter_map(slot => slot.relocated_from.map(_ => slot.new_id())))
   @lessons.relocations.retain((id, _) => in_use.has(id))
 }
 

@@ -19,7 +19,7 @@ pub type Sources {
   holders: List<SlotId>,
 
   // For each shape, the old node with the shortest path among those that may be copied.
-  originals: List<NodeId?>,
+  twins: List<NodeId?>,
   written: Map<Shape, SlotId> = Map(),
 }
 
@@ -27,8 +27,8 @@ pub fn Sources.new(outline: Outline, slots: [Slot], with_tests: Bool) -> Sources
   holders = find_holders(outline, slots)
 
   // A source that isn't tested anyway would need a test, which is as long as the value.
-  originals = outline.old_twins(id => not with_tests or slots[holders[id]].loses_old_value())
-  var sources = Sources { holders, originals }
+  twins = outline.old_twins(id => not with_tests or slots[holders[id]].loses_old_value())
+  var sources = Sources { holders, twins }
   sources.add_removed(outline, slots, 0)
   sources
 }
@@ -94,7 +94,7 @@ pub fn Sources.claim_old(
 
   // If the whole document is overwritten, nothing old is left for its parts to be copied from.
   if id != 0 and slots[0].fate is not :edited { return none }
-  twin = try @originals[shape]
+  twin = try @twins[shape]
   if outline.nodes[twin].pointer_size < saving(outline, slot) {
     :old_node(twin, @holders[twin])
   } else {

@@ -26,7 +26,7 @@ pub fn Spares.stage(edit self, edit editor: Editor, take source: Path, id: SlotI
 
 // Returns false if the slot's value would be nested too deeply there.
 pub fn fits_on_shelf(outline: Outline, slot: Slot) -> Bool {
-  value.can_be_wrapped(outline.nodes[slot.original else slot.new_id()].value, levels: 2)
+  value.can_be_wrapped(outline.nodes[slot.relocated_from else slot.new_id()].value, levels: 2)
 }
 
 pub fn Spares.add_shelf(edit self, edit editor: Editor, size: Size) {

@@ -40,7 +40,7 @@ fn a_run() {
   check("a run inserted, and both ends changed", short, long, 85_000, 3s)
 }
 
-// Each removal shifts the whole list, so the ticket gives the longer one no limit on time.
+// Each removal shifts the whole list, so the longer one is allowed a minute.
 fn a_window() {
   drawn = drawn_numbers(1_001_000)
   check("a window", drawn[..100_000], drawn[1_000..101_000], 72_000, 3s)

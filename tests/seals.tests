@@ -128,7 +128,7 @@ test "a seal covers the whole document, in far fewer bytes than tests take" {
   }
 }
 
-// The ticket's three rules, with whole documents in place of their fingerprints.
+// README.md's table of what a seal finds, with whole documents in place of their fingerprints.
 fn modeled(held: Value, before: Value, after: Value, plain: Patch) -> SealedFailure? {
   if held == before {
     applied = pathpatch.apply(held, plain) catch failure { return :operation(failure) }
