@@ -77,15 +77,9 @@ pub fn History.record(edit self, document: Value) -> SealedPatch {
   claim leads(result, old @current, @current)
 
   if are_same(@current, document, @ignores_member_order) { return @unchanged() }
-  (edits, reached) =
-    checked_diff(@current, document, with_tests: false, ignore_member_order: @ignores_member_order)
-  sent = SealedPatch {
-    before: @current_fingerprint,
-    after: fingerprint(reached),
-    operations: edits.operations,
-  }
-
-  @changes.push_back(Change { before: sent.before, edits })
+  SealedDiff { patch: sent, reached } =
+    sealed_diff(@current, @current_fingerprint, document, @ignores_member_order)
+  @changes.push_back(Change { before: sent.before, edits: Patch { operations: sent.operations } })
   @versions = proof_only(@versions + [reached])
   @current = reached
   @current_fingerprint = sent.after
@@ -107,29 +101,24 @@ pub fn History.patch_from(self, version: Str) -> SealedPatch? {
 
   if version == @current_fingerprint { return @unchanged() }
   for at, change in @changes {
-    if change.before == version { return @catch_up(@version_before(at)) }
+    if change.before == version { return @catch_up(@version_before(at), change.before) }
   }
 
   none
 }
 
-fn History.catch_up(self, held: Value) -> SealedPatch {
+fn History.catch_up(self, held: Value, version: Fingerprint) -> SealedPatch {
+  proved require version == fingerprint(held)
   claim leads(result, held, @current)
 
   // Each receiver has to end with exactly the current document, or it would refuse the next patch.
   // So order is only ignored here if the members come out in the right order anyway.
   if @ignores_member_order {
-    (edits, reached) = checked_diff(held, @current, with_tests: false, ignore_member_order: true)
-    if reached == @current {
-      return SealedPatch {
-        before: fingerprint(held),
-        after: @current_fingerprint,
-        operations: edits.operations,
-      }
-    }
+    unordered = sealed_diff(held, version, @current, ignore_member_order: true)
+    if unordered.reached == @current { return unordered.patch }
   }
 
-  diff_sealed(held, @current)
+  sealed_diff(held, version, @current, ignore_member_order: false).patch
 }
 
 fn History.unchanged(self) -> SealedPatch {

@@ -47,7 +47,7 @@ pub fn diff(
     every receiver: Value { drops_only_tested_values(receiver, result.operations) }
   }
 
-  checked_diff(before, after, with_tests, ignore_member_order).0
+  checked_diff(before, after, with_tests, ignore_member_order).patch
 }
 
 // True if `held` is the document that's wanted: exactly, or else apart from the order of members.
@@ -55,17 +55,14 @@ pub spec fn stands_for(held: Value, wanted: Value, ignore_member_order: Bool) ->
   if ignore_member_order { differ_only_in_order(held, wanted) } else { identical(held, wanted) }
 }
 
-// Returns the patch of `diff`, and the document that it gives.
-fn checked_diff(
-  before: Value,
-  after: Value,
-  with_tests: Bool,
-  ignore_member_order: Bool,
-) -> (Patch, Value) {
-  claim identical(after_all(before, result.0.operations), some(result.1))
-  claim stands_for(result.1, after, ignore_member_order)
+// The patch of `diff`, and the document that it gives.
+data Diff { patch: Patch, reached: Value }
+
+fn checked_diff(before: Value, after: Value, with_tests: Bool, ignore_member_order: Bool) -> Diff {
+  claim identical(after_all(before, result.patch.operations), some(result.reached))
+  claim stands_for(result.reached, after, ignore_member_order)
   claim if with_tests {
-    every receiver: Value { drops_only_tested_values(receiver, result.0.operations) }
+    every receiver: Value { drops_only_tested_values(receiver, result.patch.operations) }
   }
 
   generated = generating.generate(before, after, with_tests, ignore_member_order)
@@ -81,7 +78,7 @@ fn checked_diff(
   }
 
   if with_tests and not is_guarded(generated.operations) { panic("a generated patch lacks a test") }
-  (generated, applied.document)
+  Diff { patch: generated, reached: applied.document }
 }
 
 fn are_same(a: Value, b: Value, ignore_member_order: Bool) -> Bool {
@@ -137,13 +134,31 @@ pub fn diff_sealed(before: Value, after: Value, ignore_member_order: Bool = fals
     and leads(result, before, reached)
     and stands_for(reached, after, ignore_member_order)
 
-  (edits, reached) =
-    checked_diff(before, after, with_tests: false, ignore_member_order: ignore_member_order)
-  SealedPatch {
-    before: fingerprint(before),
-    after: fingerprint(reached),
-    operations: edits.operations,
+  sealed_diff(before, fingerprint(before), after, ignore_member_order).patch
+}
+
+// The patch of `diff_sealed`, and the document that it gives.
+data SealedDiff { patch: SealedPatch, reached: Value }
+
+// `version` is the fingerprint of `before`, which a history already has.
+fn sealed_diff(
+  before: Value,
+  version: Fingerprint,
+  after: Value,
+  ignore_member_order: Bool,
+) -> SealedDiff {
+  proved require version == fingerprint(before)
+  claim leads(result.patch, before, result.reached)
+  claim stands_for(result.reached, after, ignore_member_order)
+
+  checked = checked_diff(before, after, with_tests: false, ignore_member_order: ignore_member_order)
+  with_seal = SealedPatch {
+    before: version,
+    after: fingerprint(checked.reached),
+    operations: take checked.patch.operations,
   }
+
+  SealedDiff { patch: with_seal, reached: checked.reached }
 }
 
 // A patched document, and the sealed patch that turns it back into the original.
