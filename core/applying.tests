@@ -1,3 +1,5 @@
+import ../test/texts { object }
+
 // Returns the patched document or the reason, after checking the undo patch or the rollback.
 fn outcome(document: Str, operations: Str) -> Text {
   var patched = Value.parse(document)
@@ -107,15 +109,14 @@ fn scattered_replaces(number: Str) -> List<Operation> {
 }
 
 test "a move that shifts every member of an indexed object is followed, undone and rolled back" {
-  original = Value.parse("\{{List.filled_by(1_000, at => "\"k{at}\":{at}").join(",")}\}")
+  original = Value.parse(object(1_000, at => "\"k{at}\":{at}"))
   var patch = Patch { operations: scattered_replaces("-1") }
   patch.operations.push(:move(["k0"], ["k0"], none))
   patch.operations.append(scattered_replaces("-2"))
 
   var document = copy original
   undo = apply_in_place(edit document, patch)
-  expect document.json()
-    == "\{{List.filled_by(1_000, at => "\"k{(at + 1) % 1_000}\":-2").join(",")}\}"
+  expect document.json() == object(1_000, at => "\"k{(at + 1) % 1_000}\":-2")
   _ = apply_in_place(edit document, undo)
   expect document == original
 

@@ -1,51 +1,31 @@
 // Runs large, wide and deep documents through the whole trip, and checks how long each patch is.
 
-import pathpatch { Patch, Value }
+import pathpatch { Value }
 import random
-
-fn list(count: Size, item: fn(Size) -> Text) -> Text {
-  "[{List.filled_by(count, at => item(at)).join(",")}]"
-}
-
-fn object(count: Size, member: fn(Size) -> Text) -> Text {
-  "\{{List.filled_by(count, at => member(at)).join(",")}\}"
-}
-
-fn record(id: Int, stock: Int) -> Text {
-  "\{\"id\":{id},\"name\":\"part number {id}\",\"stock\":{stock},\"tags\":[\"metal\",\"bin {id % 97}\"]\}"
-}
+import ./texts { list, object, part_record }
+import ./trips
 
 fn check(title: Str, old_text: Str, new_text: Str, max_patch_size: Int, with_tests: Bool = false) {
-  var document = Value.parse(old_text)
-  wanted = Value.parse(new_text)
-  started = Clock.monotonic()
-  sent = pathpatch.diff(document, wanted, with_tests).json()
-  generated = Clock.monotonic()
-  undo = pathpatch.apply_in_place(edit document, Patch.parse(sent))
-  applied = Clock.monotonic()
-  if document.json() != new_text { panic("the patch made the wrong document") }
-  _ = pathpatch.apply_in_place(edit document, undo)
-  if document.json() != old_text { panic("the undo patch made the wrong document") }
-
-  Console.print(
-    "{title}: {new_text.size} bytes, patch {sent.size}, diff {(generated - started).ms()} ms, apply {(applied - generated).ms()} ms"
-  )
+  (before, after) = (Value.parse(old_text), Value.parse(new_text))
+  if before.json() != old_text or after.json() != new_text { panic("a document doesn't read back") }
+  sent = trips.generate(title, before, after, none, with_tests)
   if sent.size > max_patch_size { panic("the patch is too long") }
+  trips.receive(title, before, sent, after, none)
 }
 
 fn long_lists() {
-  records = list(200_000, id => record(id, 0))
-  edited = list(200_000, id => record(id, if id % 100 == 0 { 1 } else { 0 }))
+  records = list(200_000, id => part_record(id, 0))
+  edited = list(200_000, id => part_record(id, if id % 100 == 0 { 1 } else { 0 }))
   check("records, 1% edited", records, edited, 2_000 * 52)
   check("the same, with tests", records, edited, 2_000 * 102, with_tests: true)
   check("records, wrapped", records, "\{\"data\":{records}\}", 200)
-  shifted = list(200_000, id => record(id + 5, 1))
+  shifted = list(200_000, id => part_record(id + 5, 1))
   check("records, shifted and all edited", records, shifted, 200_000 * 52)
 
   var ids = List.filled_by(20_000, id => id), rng = random.new(1)
   rng.shuffle(edit ids)
-  shuffled = list(20_000, at => record(ids[at], 0))
-  check("records, shuffled", list(20_000, id => record(id, 0)), shuffled, 20_000 * 47)
+  shuffled = list(20_000, at => part_record(ids[at], 0))
+  check("records, shuffled", list(20_000, id => part_record(id, 0)), shuffled, 20_000 * 47)
 
   drawn = List.filled_by(1_000_000, _ => rng.below(10))
   digits = list(1_000_000, at => "{drawn[at]}")
@@ -59,10 +39,11 @@ fn long_lists() {
 }
 
 fn wide_objects() {
-  wide = object(200_000, id => "\"{id}\":{record(id, 0)}")
-  edited = object(200_000, id => "\"{id}\":{record(id, 1)}")
+  wide = object(200_000, id => "\"{id}\":{part_record(id, 0)}")
+  edited = object(200_000, id => "\"{id}\":{part_record(id, 1)}")
   check("a wide object, all edited", wide, edited, 200_000 * 52)
-  renamed = object(200_000, id => "\"{if id % 100 == 0 { -id - 1 } else { id }}\":{record(id, 0)}")
+  renamed =
+    object(200_000, id => "\"{if id % 100 == 0 { -id - 1 } else { id }}\":{part_record(id, 0)}")
   check("a wide object, 1% renamed", wide, renamed, 2_000 * 67)
 
   // Replacing one link spoils the move that was keeping the next one's edits short.
@@ -72,7 +53,7 @@ fn wide_objects() {
 }
 
 fn link(id: Int, name: Str, cargo: Int) -> Text {
-  "\"{id}\":\{\"{name}\":\"{cargo.zero_pad(15)}\",\"n\":1\},\"r{id}\":{record(id, 0)}"
+  "\"{id}\":\{\"{name}\":\"{cargo.zero_pad(15)}\",\"n\":1\},\"r{id}\":{part_record(id, 0)}"
 }
 
 // Each member lists 100 numbers of its own, and the first of them may be -1 instead.

@@ -1,7 +1,8 @@
 // Checks the patches for runs that come and go in long lists, and for flags that are flipped.
 
 import pathpatch { Value }
-import ./trips { list }
+import ./texts { list }
+import ./trips
 
 type Draws { x: Int = 1 }
 

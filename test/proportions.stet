@@ -4,7 +4,8 @@
 
 import pathpatch { Value }
 import random
-import ./trips { object }
+import ./texts { object }
+import ./trips
 
 const count = 40_000
 

@@ -4,7 +4,8 @@
 
 import pathpatch { Value }
 import random
-import ./trips { list }
+import ./texts { list }
+import ./trips
 
 const count = 300_000
 

@@ -2,14 +2,7 @@
 
 import pathpatch { History, SealedPatch, Value }
 import tasks
-
-fn list(count: Size, item: fn(Size) -> Text) -> Text {
-  "[{List.filled_by(count, at => item(at)).join(",")}]"
-}
-
-fn record(id: Int, stock: Int) -> Text {
-  "\{\"id\":{id},\"name\":\"part number {id}\",\"stock\":{stock},\"tags\":[\"metal\",\"bin {id % 97}\"]\}"
-}
+import ./texts { list, part_record }
 
 fn check_sealed(title: Str, body: Str) {
   var document = Value.parse("\{\"v\":1,\"body\":{body}\}")
@@ -27,14 +20,14 @@ fn check_sealed(title: Str, body: Str) {
 }
 
 fn sealed_patches() {
-  check_sealed("sealed, records", list(82_000, id => record(id, 0)))
+  check_sealed("sealed, records", list(82_000, id => part_record(id, 0)))
   check_sealed("sealed, digits", list(3_000_000, at => "{at % 10}"))
   check_sealed("sealed, escapes", `"` + `\n\u0001é`.repeat(600_000) + `"`)
 }
 
 // Each version edits a record, and the two long lists trade places. Every third is wrapped too.
 fn version(v: Int) -> Value {
-  edited = list(1_000, id => record(id, if id == v { 1 } else { 0 }))
+  edited = list(1_000, id => part_record(id, if id == v { 1 } else { 0 }))
   other = list(6_000, at => "\"note {at}\"")
   (left, right) = if v % 2 == 0 { (edited, other) } else { (other, edited) }
   text = "\{\"left\":{left},\"right\":{right}\}"

@@ -1,21 +1,13 @@
-// What the scripts share: building large documents, and timing a patch's trip there and back.
+// Times a patch's trip there and back, for the scripts here. A step with no limit is only timed.
 
 import pathpatch { Patch, Value }
-
-pub fn list(count: Size, item: fn(Size) -> Text) -> Text {
-  "[{List.filled_by(count, at => item(at)).join(",")}]"
-}
-
-pub fn object(count: Size, member: fn(Size) -> Text) -> Text {
-  "\{{List.filled_by(count, at => member(at)).join(",")}\}"
-}
 
 // Returns a patch as its sender writes it.
 pub fn generate(
   title: Str,
   before: Value,
   after: Value,
-  time_limit: Duration,
+  time_limit: Duration?,
   with_tests: Bool = false,
   ignore_member_order: Bool = false,
 ) -> Text {
@@ -31,7 +23,7 @@ pub fn receive(
   held: Value,
   sent: Str,
   wanted: Value,
-  time_limit: Duration,
+  time_limit: Duration?,
   ignore_member_order: Bool = false,
 ) {
   var document = copy held
@@ -52,8 +44,9 @@ pub fn receive(
   if document != held { panic("the undo patch made the wrong document") }
 }
 
-fn check_time(job: Str, started: MonotonicTime, limit: Duration) {
+fn check_time(job: Str, started: MonotonicTime, time_limit: Duration?) {
   took = Clock.monotonic() - started
-  Console.print("{job} took {took.ms()} ms of {limit.ms()}")
-  if took >= limit { panic("that's too slow") }
+  allowed = time_limit.map(limit => " of {limit.ms()}") else ""
+  Console.print("{job} took {took.ms()} ms{allowed}")
+  if time_limit is some(limit) and took >= limit { panic("that's too slow") }
 }

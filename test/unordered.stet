@@ -2,6 +2,8 @@
 
 import pathpatch { History, Patch, Value }
 import random
+import ./texts { object }
+import ./trips
 
 const count = 50_000
 
@@ -16,22 +18,16 @@ fn record(id: Int, stock: Int, is_reversed: Bool) -> Text {
 }
 
 fn catalog(ids: [Size], stock: fn(Size) -> Int, is_reversed: Bool = false) -> Value {
-  members = ids.map(id => "\"k{id}\":{record(id, stock(id), is_reversed)}")
-  Value.parse("\{{members.join(",")}\}")
+  Value.parse(
+    object(ids.size, at => "\"k{ids[at]}\":{record(ids[at], stock(ids[at]), is_reversed)}")
+  )
 }
 
-// Returns the patch, after checking that it works. Generating it includes applying it once.
-fn timed(title: Str, before: Value, after: Value) -> Patch {
-  started = Clock.monotonic()
-  patch = pathpatch.diff(before, after, ignore_member_order: true)
-  took = Clock.monotonic() - started
-  Console.print("{title}: patch {patch.json().size}, diff {took.ms()} ms")
-  if took >= 5s { panic("the patch takes 5 seconds to generate") }
-  if not pathpatch.apply(before, patch).document.matches(after) {
-    panic("the patch made the wrong document")
-  }
-
-  patch
+// Returns the patch, after checking that it works.
+fn check(title: Str, before: Value, after: Value) -> Text {
+  sent = trips.generate(title, before, after, 5s, ignore_member_order: true)
+  trips.receive(title, before, sent, after, none, ignore_member_order: true)
+  sent
 }
 
 fn main() {
@@ -42,13 +38,14 @@ fn main() {
 
   for is_reversed in [false, true] {
     after = catalog(shuffled, id => if id == 7 { 4 } else { 5 }, is_reversed)
-    if timed("shuffled, one edited", before, after).json()
+    if check("shuffled, one edited", before, after)
         != `[{"op":"replace","path":"/k7/stock","value":4}]` {
       panic("the patch isn't the one edit")
     }
   }
 
-  if timed("shuffled, all edited", catalog(shuffled, _ => 4), before).operations.size != count {
+  sent = check("shuffled, all edited", catalog(shuffled, _ => 4), before)
+  if Patch.parse(sent).operations.size != count {
     panic("the patch isn't one edit for each record")
   }
 

@@ -3,7 +3,9 @@
 import codec
 import pathpatch { Value }
 import random
-import ./trips { list, object }
+import sha256
+import ./texts { list, object }
+import ./trips
 
 const count = 200_000
 
@@ -11,44 +13,15 @@ fn record(id: Int, stock: Int, more: Str = "") -> Text {
   "\{\"id\":{id},\"name\":\"Product number {id} in the catalog\",\"stock\":{stock}{more}\}"
 }
 
-const md5_turns: [Int; 16] = [7, 12, 17, 22, 5, 9, 14, 20, 4, 11, 16, 23, 6, 10, 15, 21]
-
-// Returns the MD5 of a text that fits in one block, in hex.
-fn md5(text: Str) -> Text {
-  var block = copy text.bytes
-  block.push(0x80)
-  block.grow_to(56, 0)
-  block.put_le64(u64(8 * text.size))
-
-  start: [u32; 4] = [0x6745_2301, 0xefcd_ab89, 0x98ba_dcfe, 0x1032_5476]
-  var state = start
-  for step in 0..64 {
-    [a, b, c, d] = state
-    (mixed, word) = match step / 16 {
-      0 => ((b & c) | (~b & d), step)
-      1 => ((d & b) | (~d & c), 5 * step + 1)
-      2 => (b ^ c ^ d, 3 * step + 5)
-      else => (c ^ (b | ~d), 7 * step)
-    }
-
-    sine = (F64(step + 1).sin().abs() * 4_294_967_296.0).floor().to_int() else panic("it's small")
-    sum = a +% mixed +% u32(sine) +% (block.le32(word % 16 * 4) else panic("it's in the block"))
-    state = [d, b +% sum.rotate_left(md5_turns[step / 16 * 4 + step % 4]), b, c]
-  }
-
-  var digest = List<u8>()
-  for at in 0..4 { digest.put_le32(start[at] +% state[at]) }
-  codec.hex(digest)
-}
+// The names are in no order, as ids that are hashes would be.
+fn scattered_name(id: Size) -> Text { codec.hex(sha256.sha256("{id}")[..16]) }
 
 fn catalog(names: [Text], ids: [Size], stock: Int) -> Value {
   Value.parse(object(count, at => "\"{names[ids[at]]}\":{record(ids[at], stock)}"))
 }
 
 fn a_receiver_in_another_order() {
-  names = List.filled_by(count, id => md5("{id}"))
-  if names[0] != "cfcd208495d565ef66e7dff9f98764da" { panic("that isn't the MD5 of 0") }
-
+  names = List.filled_by(count, id => scattered_name(id))
   ids: List<Size> = List.filled_by(count, id => id)
   var shuffled = copy ids, rng = random.new(1)
   rng.shuffle(edit shuffled)

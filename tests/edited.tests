@@ -2,10 +2,7 @@
 
 import pathpatch { Patch, Value }
 import random { Rng }
-
-fn list(count: Size, item: fn(Size) -> Text) -> Text {
-  "[{List.filled_by(count, at => item(at)).join(",")}]"
-}
+import ../test/texts { list }
 
 // Returns the patch's JSON, after checking that it and its undo work.
 fn sent(before: Str, after: Str, with_tests: Bool = false) -> Text {
