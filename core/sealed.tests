@@ -1,3 +1,4 @@
+import ../tests/forms { filled_in }
 import ./fingerprints { fingerprint }
 import ./patch { Patch }
 import ./paths { Path }
@@ -8,10 +9,8 @@ const second = "228296c63147474e86978cfa7945e06d4a3b84a9a1885110fa53d0d1725ca33e
 
 // Spells out OLD and NEW as fingerprints, and EDIT as an operation.
 fn filled(form: Str) -> Text {
-  form
-    .replace("OLD", "\"{first}\"")
-    .replace("NEW", "\"{second}\"")
-    .replace("EDIT", `{"op":"replace","path":"/draft","value":2}`)
+  replacing = `{"op":"replace","path":"/draft","value":2}`
+  filled_in(form, [("OLD", "\"{first}\""), ("NEW", "\"{second}\""), ("EDIT", replacing)])
 }
 
 test "a sealed patch is written as its seal and then its operations, and reads back" {

@@ -1,31 +1,18 @@
 import json
 import ../core/applying
+import ../tests/forms { filled_in, long_values, parsed }
 
 // In these tests, #a stands for a string of 100 a's, and so on, to make a value worth keeping.
-fn expanded(text: Str) -> Text {
-  var out: Text = text
-  for letter in ["a", "b", "c", "d", "z"] {
-    out = out.replace("#{letter}", "\"{letter.repeat(100)}\"")
-  }
-
-  out
-}
-
 fn shortened(text: Str) -> Text {
-  var out: Text = text
-  for letter in ["a", "b", "c", "d", "z"] {
-    out = out.replace("\"{letter.repeat(100)}\"", "#{letter}")
-  }
-
-  out
+  filled_in(text, long_values.map(((mark, filling)) => (filling, mark)))
 }
 
 // Returns the patch in short, such as "move /a /b @0; remove /c", after checking that it works.
 fn changes(before: Str, after: Str, with_tests: Bool = false) -> Text {
-  var document = Value.parse(expanded(before))
-  generated = generate(document, Value.parse(expanded(after)), with_tests)
+  var document = parsed(before)
+  generated = generate(document, parsed(after), with_tests)
   _ = applying.apply_in_place(edit document, generated)
-  expect document.json() == expanded(after)
+  expect document.json() == filled_in(after, long_values)
 
   generated.operations
     .map(operation => {

@@ -94,9 +94,7 @@ test "a receiver that ignores positions gets all but the order of members" (
   for _ in 0..pairs_per_seed {
     (before, after) = samples.random_pair(edit rng)
     operations = pathpatch.diff(before, after, with_tests).operations.map(without_position)
-    var got = pathpatch.apply(before, Patch { operations }).document.tree(), wanted = after.tree()
-    got.sort()
-    wanted.sort()
-    expect got == wanted
+    got = pathpatch.apply(before, Patch { operations }).document
+    expect samples.sorted_json(got) == samples.sorted_json(after)
   }
 }

@@ -3,6 +3,7 @@
 import pathpatch { Patch, Value }
 import random { Rng }
 import ../test/texts { list }
+import ./forms { filled_in }
 
 // Returns the patch's JSON, after checking that it and its undo work.
 fn sent(before: Str, after: Str, with_tests: Bool = false) -> Text {
@@ -46,9 +47,7 @@ fn random_form(edit rng: Rng) -> Text {
   form
 }
 
-fn filled_in(form: Str, id: Int, seen: Int) -> Text {
-  form.replace("#", "\"{id}:{"x".repeat(300)}\"").replace("$", "{seen}")
-}
+fn long_id(id: Int) -> Text { "\"{id}:{"x".repeat(300)}\"" }
 
 test "an edited item takes one edit in a shifted list, however deep its id is" (
   seed: u64,
@@ -57,15 +56,15 @@ test "an edited item takes one edit in a shifted list, however deep its id is" (
   var rng = random.new(seed)
   form = random_form(edit rng)
   (count, added) = (1 + rng.below(8), 1 + rng.below(3))
-  before = list(count, at => filled_in(form, added + at, 1))
-  after = list(added + count, at => filled_in(form, at, 2))
+  before = list(count, at => filled_in(form, [("#", long_id(added + at)), ("$", "1")]))
+  after = list(added + count, at => filled_in(form, [("#", long_id(at)), ("$", "2")]))
   expect kinds(sent(before, after, with_tests)) == "add ".repeat(added) + "replace ".repeat(count)
 }
 
 // Returns the numbers from 0 to 49,999, with this one in place of the first.
 fn numbers(first: Int) -> Text { list(50_000, at => "{if at == 0 { first } else { at }}") }
 
-fn with_numbers(form: Str) -> Text { form.replace("N", numbers(0)).replace("E", numbers(-1)) }
+fn with_numbers(form: Str) -> Text { filled_in(form, [("N", numbers(0)), ("E", numbers(-1))]) }
 
 test "a list that's renamed and edited is moved" {
   expect sent(with_numbers(`{"p":N,"v":1}`), with_numbers(`{"q":E,"v":1}`)).size <= 120

@@ -2,6 +2,7 @@
 
 import pathpatch { History, SealedPatch, Value, diff_sealed, fingerprint }
 import random
+import ./forms { parsed }
 import ./samples
 
 fn numbered(n: Int) -> Value { Value.parse("\{\"n\":{n}\}") }
@@ -109,46 +110,42 @@ test "a history agrees with a list of whole documents" (seed: u64, count: Count)
 }
 
 // In these tests, T stands for a long string.
-fn report(text: Str) -> Value {
-  Value.parse(text.replace("T", `"A long report that we'd rather not send twice"`))
-}
-
 fn unordered_history(first: Str, count: Size) -> History {
-  History.new(report(first), count, ignore_member_order: true)
+  History.new(parsed(first), count, ignore_member_order: true)
 }
 
 test "a history that ignores member order catches a receiver up with one operation" {
   first = `{"title":T,"draft":1}`
   var history = unordered_history(first, 2)
   form = each(`{"title":T,"draft":#}`, `{"draft":#,"title":T}`)
-  for draft in ["2", "3"] { _ = history.record(report(form.replace("#", draft))) }
-  patch = patch_from(history, report(first))
+  for draft in ["2", "3"] { _ = history.record(parsed(form, [("#", draft)])) }
+  patch = patch_from(history, parsed(first))
   expect patch.operations.size == 1
-  expect pathpatch.apply_sealed(report(first), patch).document == report(`{"title":T,"draft":3}`)
+  expect pathpatch.apply_sealed(parsed(first), patch).document == parsed(`{"title":T,"draft":3}`)
 }
 
 test "an order that's ignored isn't a change, but another spelling of a number is" {
   (first, second) = (`{"title":T,"draft":1}`, `{"title":T,"draft":2}`)
   var history = unordered_history(first, 1)
-  _ = history.record(report(second))
-  expect history.record(report(`{"draft":2,"title":T}`))
-    == diff_sealed(report(second), report(second))
-  expect history.document() == report(second)
-  expect history.patch_from(fingerprint(report(first))) is not none
+  _ = history.record(parsed(second))
+  expect history.record(parsed(`{"draft":2,"title":T}`))
+    == diff_sealed(parsed(second), parsed(second))
+  expect history.document() == parsed(second)
+  expect history.patch_from(fingerprint(parsed(first))) is not none
 
-  _ = history.record(report(`{"draft":2.0,"title":T}`))
-  expect history.document() == report(`{"title":T,"draft":2.0}`)
-  expect history.patch_from(fingerprint(report(first))) is none
+  _ = history.record(parsed(`{"draft":2.0,"title":T}`))
+  expect history.document() == parsed(`{"title":T,"draft":2.0}`)
+  expect history.patch_from(fingerprint(parsed(first))) is none
 }
 
 test "a receiver that missed a member's removal and return gets the order that the rest have" {
   first = `{"by":"ann","title":T}`
   var history = unordered_history(first, 2)
-  for text in [`{"title":T}`, first] { _ = history.record(report(text)) }
-  expect history.document() == report(`{"title":T,"by":"ann"}`)
-  patch = patch_from(history, report(first))
+  for text in [`{"title":T}`, first] { _ = history.record(parsed(text)) }
+  expect history.document() == parsed(`{"title":T,"by":"ann"}`)
+  patch = patch_from(history, parsed(first))
   expect patch.operations.size == 1
-  expect pathpatch.apply_sealed(report(first), patch).document == history.document()
+  expect pathpatch.apply_sealed(parsed(first), patch).document == history.document()
 }
 
 test "receivers of a history that ignores member order all hold its document" (

@@ -4,6 +4,7 @@
 import json { Tree }
 import pathpatch { Operation, Patch, Path, Value }
 import random { Rng }
+import ./forms { parsed }
 
 const names: List<Text> = ["a", "b", "c", "0", "1", "-", "", "~", "~0", "x/\"é\n"]
 const numbers: List<Text> = ["0", "1", "1.0", "2", "-30e5"]
@@ -170,13 +171,8 @@ pub fn wide_pair(edit rng: Rng, is_shuffled: Bool) -> (Value, Value) {
   (first, second) = random_pair(edit rng)
   forms: List<Text> = [`{#}`, `{#,"p":$}`, `{"p":$,"q":{#}}`, `[{#},$]`]
   form = forms[rng.below(forms.size)]
-  old_value = filled_in(form, before, first)
-  new_value = filled_in(if rng.below(8) == 0 { "[{form}]" } else { form }, after, second)
+  new_form = if rng.below(8) == 0 { "[{form}]" } else { form }
+  old_value = parsed(form, [("#", before.join(",")), ("$", first.json())])
+  new_value = parsed(new_form, [("#", after.join(",")), ("$", second.json())])
   (old_value, if is_shuffled { shuffled(edit rng, new_value) } else { new_value })
-}
-
-fn filled_in(form: Str, members: [Text], other: Value) -> Value {
-  Value.parse(form.replace("#", members.join(",")).replace("$", other.json())) catch _ {
-    panic("not JSON")
-  }
 }

@@ -2,6 +2,7 @@
 
 import pathpatch { Patch, SealedFailure, SealedPatch, Value, diff_sealed, fingerprint }
 import random
+import ./forms { parsed }
 import ./samples
 
 // Returns the patch as its receiver reads it.
@@ -28,9 +29,7 @@ fn outcome(original: Value, patch: SealedPatch) -> SealedFailure? {
   none
 }
 
-fn report(draft: Int) -> Value {
-  Value.parse("\{\"title\":\"A long report that we'd rather not send twice\",\"draft\":{draft}\}")
-}
+fn report(draft: Int) -> Value { parsed(`{"title":T,"draft":#}`, [("#", "{draft}")]) }
 
 const second_draft =
   `[{"before":"88959e68a1c1e71382a6e66b3b46fb863b9b58cb69c43cfb636657cea04b4090",`

@@ -4,6 +4,7 @@
 
 import pathpatch { Operation, Patch, Path, Value }
 import random
+import ./forms { parsed }
 import ./samples
 
 // A subtree, with the value that it started as, and the bytes of the operations inside it.
@@ -178,14 +179,15 @@ test "nor are they when many values are passed between records" (seed: u64, with
   expect_no_long_edits(replayed(before, patch, with_tests), after, top, with_tests)
 }
 
+// In these forms, K stands for a long string that keeps the rest worth editing.
 test "a member isn't copied over a null in a wide object if sending it is a byte shorter" {
   with_tests = each(false, true)
   members = List.filled_by(9_000, at => {
     "\"k{at}\":\"{"x".repeat(if at < 8_000 { 150 } else { at % 125 })}\""
   })
 
-  before = filled_in(`{"z":$}`, "")
-  after = filled_in(`{"z":$,"a":{#}}`, members.join(","))
+  before = parsed(`{"z":K}`)
+  after = parsed(`{"z":K,"a":{#}}`, [("#", members.join(","))])
   patch = pathpatch.diff(before, after, with_tests)
   expect patch.json().contains(`"k1":null`)
   expect_no_long_edits(replayed(before, patch, with_tests), after, [], with_tests)
@@ -221,28 +223,23 @@ test "an item that shifts is replaced as soon as that's a byte shorter" {
 test "a value that changes place is sent whole as soon as that's a byte shorter" {
   with_tests = each(false, true)
   (old_form, new_form) = each(
-    (`{"a":#,"z":$}`, `{"z":$,"b":#}`),
-    (`{"a":[#,$],"b":[$]}`, `{"a":[$],"b":[$,#]}`),
-    ("[#,$,$]", "[$,$,#]"),
-    (`{"a":#,"y":$,"z":$}`, `{"y":$,"z":$,"a":#}`),
+    (`{"a":#,"z":K}`, `{"z":K,"b":#}`),
+    (`{"a":[#,K],"b":[K]}`, `{"a":[K],"b":[K,#]}`),
+    ("[#,K,K]", "[K,K,#]"),
+    (`{"a":#,"y":K,"z":K}`, `{"y":K,"z":K,"a":#}`),
   )
   var has_moved = false, has_sent = false
   for length in 0..300 {
     // One long string could be copied into the new value, which would be shorter than a move.
     filler = "{"\"seven\",".repeat(length / 8)}\"{"x".repeat(length % 8)}\""
-    before = filled_in(old_form, "[1,{filler},2,3]")
-    after = filled_in(new_form, "[4,{filler},5,6]")
+    before = parsed(old_form, [("#", "[1,{filler},2,3]")])
+    after = parsed(new_form, [("#", "[4,{filler},5,6]")])
     patch = pathpatch.diff(before, after, with_tests)
     expect_no_long_edits(replayed(before, patch, with_tests), after, [], with_tests)
     if patch.json().contains(`"move"`) { has_moved = true } else { has_sent = true }
   }
 
   expect has_moved and has_sent
-}
-
-// Puts the value at #, and a long string that keeps the rest worth editing at each $.
-fn filled_in(form: Str, value: Str) -> Value {
-  Value.parse(form.replace("#", value).replace("$", "\"{"k".repeat(400)}\""))
 }
 
 fn padded(count: Size, last: Str) -> Text {

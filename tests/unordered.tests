@@ -1,17 +1,10 @@
-// Checks patches that ignore the order of members.
+// Checks patches that ignore the order of members. In them, T stands for a long string, and D for
+// an object that has it.
 
 import pathpatch { Operation, Patch, SealedPatch, Value, diff_sealed, fingerprint }
 import random
+import ./forms { parsed }
 import ./samples { shuffled, sorted_json }
-
-// In these tests, T stands for a long string, and D for an object that has it.
-fn expanded(text: Str) -> Text {
-  text
-    .replace("D", `{"title":T,"draft":1}`)
-    .replace("T", `"A long report that we'd rather not send twice"`)
-}
-
-fn parsed(text: Str) -> Value { Value.parse(expanded(text)) }
 
 // Returns the patch as its receiver reads it.
 fn sent(before: Value, after: Value, with_tests: Bool = false) -> Patch {
