@@ -18,12 +18,20 @@ fn main() {
   Console.print("The patched document:\n{document.json()}\n")
   Console.print("The undo patch:\n{undo.json()}\n")
 
-  // A patch with tests notices that it has the wrong version, and changes nothing.
-  tested = pathpatch.diff(before, after, with_tests: true)
-  _ = pathpatch.apply_in_place(edit document, tested) catch failure {
-    Console.print("Applying it again, with tests:\n{failure}\n")
+  // A sealed patch notices that the receiver isn't at its version, and changes nothing.
+  sealed = pathpatch.diff_sealed(before, after)
+  _ = pathpatch.apply_sealed_in_place(edit document, sealed) catch failure {
+    Console.print("Applying it again, sealed:\n{failure}\n")
   }
 
   _ = pathpatch.apply_in_place(edit document, undo)
-  Console.print("Undone exactly: {document == before}")
+  Console.print("Undone exactly: {document == before}\n")
+
+  // A patch with tests won't move an order that the receiver has changed.
+  amendment = Patch.parse(`[{"op":"add","path":"/open/0/items/-","value":"ink"}]`)
+  _ = pathpatch.apply_in_place(edit document, amendment)
+  tested = pathpatch.diff(before, after, with_tests: true)
+  _ = pathpatch.apply_in_place(edit document, tested) catch failure {
+    Console.print("Applying it with tests, after an order was amended:\n{failure}")
+  }
 }
