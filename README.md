@@ -113,7 +113,7 @@ Which list or object was moved and edited is a guess, made by its parts, which a
 If a history ignores member order, `patch_from` may still spend operations on it, as when a member was removed and later came back last. It has to end with exactly `history.document()`.
 
 ### Time
-Changing values where they stand takes time about in proportion to the document and the patch, in whatever order the patch visits them. For a 15 MB document, expect `diff` to take a second or two, and about twice as long if values are moved and edited.
+Changing values where they stand takes time about in proportion to the document and the patch, in whatever order the patch visits them. For a 15 MB document, expect `diff` to take a second or two. It takes longer if values are moved and edited, since the patch is then also planned without those moves.
 - **Many insertions or removals in one list or object are slow.** Each takes time in proportion to its length, about 1 ms at 200,000 members or 1,000,000 items, and `diff` pays that too. Adding or removing 100,000 of 200,000 members takes about a minute, and shuffling an object of 40,000 takes 15 s. Renaming members, reordering items, and moving the parts of one list or object into a new one all count. So do repeated items that are too long to be sent, however long moving them takes.
 - A small patch searches an object for each operation, at up to 1 ms for 200,000 members. To check the limit on nesting, an operation also looks through the value that it adds, drops, or moves to another level.
 - Applying a sealed patch writes and hashes the whole document twice, which takes 0.1 to 0.3 s for 6 MB.
